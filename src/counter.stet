@@ -1,0 +1,75 @@
+// The counter between turns, with the glasses that stand on it.
+import ./motion { Patch, Standing, counter_length, glass_width }
+import ./sundae { Clerk, Kind, Sundae }
+
+// A glass that stops short of this mark is taken away, so that nobody can block the fountain.
+pub const foul_line = 15
+
+pub data Glass { sundae: Sundae, position: Int }
+
+pub type Counter { pub readonly wet: List<Patch>, pub readonly glasses: List<Glass> }
+  claim every glass in @glasses { foul_line <= glass.position <= counter_length }
+  // The farthest glass comes first, and no two overlap.
+  claim every behind in 0..@glasses.size {
+    every ahead in 0..behind {
+      @glasses[behind].position + glass_width <= @glasses[ahead].position
+    }
+  }
+
+// Where one glass was before a slide, and where it stopped.
+pub data Move { sundae: Sundae, from: Int, to: Int }
+pub type Fate = short | stands | fell
+
+pub fn Move.fate(self) -> Fate {
+  if @to < foul_line { :short } else if @to > counter_length { :fell } else { :stands }
+}
+
+fn Move.glass(self) -> Glass { Glass { sundae: @sundae, position: @to } }
+
+pub fn Counter.new(wet: [Patch]) -> Counter { Counter { wet, glasses: [] } }
+
+pub spec fn scoops_in(glasses: [Glass], owner: Clerk, kind: Kind) -> Int {
+  glasses.sum(glass => glass.sundae.scoops_of(owner, kind))
+}
+
+// Returns a move for every glass, even one that stayed still. The new glass's is the last.
+pub fn Counter.slide(edit self, sundae: Sundae, distance: Size) -> List<Move> {
+  claim result.map(move => move.sundae) == (old @glasses).map(glass => glass.sundae) + [sundae]
+
+  // No glass gets past one that was ahead of it, unless that one has fallen off.
+  claim every behind in 0..result.size {
+    every ahead in 0..behind {
+      result[ahead].fate() == :fell or result[behind].to + glass_width <= result[ahead].to
+    }
+  }
+
+  claim @glasses == result.filter(move => move.fate() == :stands).map(move => move.glass())
+  claim every owner: Clerk, kind: Kind {
+    scoops_in(@glasses, owner, kind)
+      <= scoops_in(old @glasses, owner, kind) + sundae.scoops_of(owner, kind)
+  }
+
+  standing =
+    @glasses.map(glass => Standing { weight: glass.sundae.weight(), position: glass.position })
+  stops = motion.slide(standing, sundae.weight(), distance, @wet)
+  starts = @glasses + [Glass { sundae, position: 0 }]
+  var moves = List<Move>(), kept = List<Glass>()
+  for at, start in starts {
+    invariant moves.size == at
+    invariant every done in 0..at {
+      moves[done].sundae == starts[done].sundae and moves[done].to == stops[done]
+    }
+
+    invariant kept == moves.filter(move => move.fate() == :stands).map(move => move.glass())
+    invariant every owner: Clerk, kind: Kind {
+      scoops_in(kept, owner, kind) <= scoops_in(starts[..at], owner, kind)
+    }
+
+    move = Move { sundae: start.sundae, from: start.position, to: stops[at] }
+    if move.fate() == :stands { kept.push(move.glass()) }
+    moves.push(move)
+  }
+
+  @glasses = kept
+  moves
+}
