@@ -73,3 +73,20 @@ pub fn Counter.slide(edit self, sundae: Sundae, distance: Size) -> List<Move> {
   @glasses = kept
   moves
 }
+
+// Takes one scoop from a glass, and clears the glass away if that was its last.
+pub fn Counter.take_scoop(edit self, at: Size) {
+  require at < @glasses.size
+
+  spec eaten = (old @glasses)[at].sundae
+  claim every owner: Clerk, kind: Kind {
+    scoops_in(old @glasses, owner, kind) - scoops_in(@glasses, owner, kind)
+      == if eaten.is_the(owner, kind) { 1 } else { 0 }
+  }
+
+  if @glasses[at].sundae.scoops == 1 {
+    _ = @glasses.remove(at)
+  } else {
+    @glasses[at].sundae.scoops -= 1
+  }
+}

@@ -30,3 +30,15 @@ test "a glass that bounces back over the line is taken away" {
   expect counter.slide(dish, 60).map(move => move.fate()) == [:stands, :short]
   expect counter.glasses.map(glass => glass.sundae) == [boat]
 }
+
+test "each scoop that's eaten makes a glass easier to dislodge" {
+  var counter = Counter([]), last_stop = 0
+  _ = counter.slide(boat, 25)
+  while not counter.glasses.is_empty() {
+    var trial = copy counter
+    stop = trial.slide(dish, 45)[0].to
+    expect stop > last_stop
+    last_stop = stop
+    counter.take_scoop(0)
+  }
+}

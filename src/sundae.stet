@@ -29,9 +29,11 @@ pub fn Sundae.full(owner: Clerk, kind: Kind) -> Sundae {
 
 pub fn Sundae.weight(self) -> Ounces { @kind.empty_weight + @scoops * scoop_weight }
 
+pub fn Sundae.is_the(self, owner: Clerk, kind: Kind) -> Bool { @owner == owner and @kind == kind }
+
 // The scoops in this sundae if it's the one that's named, and otherwise none.
 pub spec fn Sundae.scoops_of(self, owner: Clerk, kind: Kind) -> Int {
-  if @owner == owner and @kind == kind { @scoops } else { 0 }
+  if @is_the(owner, kind) { @scoops } else { 0 }
 }
 
 expect Sundae.full(:player, :tulip).weight() == 15

@@ -1,0 +1,68 @@
+// The customers on their stools, and which glass each one eats from.
+import ./counter { Counter, Glass, scoops_in }
+import ./sundae { Clerk, Kind, Sundae }
+
+// A tip is in cents for each scoop. The best tippers sit where a glass is nearest to falling off.
+pub table Customer | title: Str | stool: Int | tip: Int {
+  ada              | "Ada"      | 24         | 3
+  bert             | "Bert"     | 32         | 3
+  cleo             | "Cleo"     | 40         | 4
+  dot              | "Dot"      | 48         | 4
+  earl             | "Earl"     | 56         | 5
+}
+
+// How many inches a customer can reach to either side.
+pub const reach = 5
+
+// One scoop that was eaten. The sundae is as it was just before.
+pub data Bite { customer: Customer, sundae: Sundae }
+
+pub fn tips(bites: [Bite], clerk: Clerk) -> Int {
+  bites.sum(bite => if bite.sundae.owner == clerk { bite.customer.tip } else { 0 })
+}
+
+pub spec fn bites_from(bites: [Bite], owner: Clerk, kind: Kind) -> Int {
+  bites.count(bite => bite.sundae.is_the(owner, kind))
+}
+
+fn Customer.distance(self, position: Int) -> Int { (position - @stool).abs() }
+
+pub fn Customer.can_reach(self, position: Int) -> Bool { @distance(position) <= reach }
+
+// Eats a scoop from the nearest glass, if that's in reach. A tie goes to the glass that was slid
+// first.
+fn Customer.eat(self, edit counter: Counter) -> Bite? {
+  spec glasses = old counter.glasses
+  claim (result is not none)
+    == glasses.any(glass => @stool - reach <= glass.position <= @stool + reach)
+  claim if result is some(bite) {
+    bite.customer == self and any chosen in glasses {
+      chosen.sundae == bite.sundae and every other in glasses {
+        (chosen.position - @stool).abs() <= (other.position - @stool).abs()
+      }
+    }
+  }
+
+  at = try counter.glasses.find_min_by(glass => @distance(glass.position))
+  nearest = counter.glasses[at]
+  if not @can_reach(nearest.position) { return none }
+
+  counter.take_scoop(at)
+  Bite { customer: self, sundae: nearest.sundae }
+}
+
+// Gives each customer one turn to eat, starting with the one nearest the fountain.
+pub fn serve(edit counter: Counter) -> List<Bite> {
+  // Every bite is a scoop that has left its glass, and no scoop leaves without one.
+  claim every owner: Clerk, kind: Kind {
+    bites_from(result, owner, kind) + scoops_in(counter.glasses, owner, kind)
+      == scoops_in(old counter.glasses, owner, kind)
+  }
+
+  var bites = List<Bite>()
+  for customer in Customer.all {
+    if customer.eat(edit counter) is some(bite) { bites.push(bite) }
+  }
+
+  bites
+}

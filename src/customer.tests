@@ -1,0 +1,38 @@
+// The player's glass is slid first, and then the computer's boat.
+fn counter_with(kind: Kind, player: Size, computer: Size = 0) -> Counter {
+  var counter = Counter([])
+  _ = counter.slide(Sundae.full(:player, kind), player)
+  _ = counter.slide(Sundae.full(:computer, :boat), computer)
+  counter
+}
+
+fn who_eats(take counter: Counter) -> List<(Customer, Clerk)> {
+  serve(edit counter).map(bite => (bite.customer, bite.sundae.owner))
+}
+
+test "a customer reaches five inches either way" {
+  expect who_eats(counter_with(:tulip, each(18, 62))) == []
+  expect who_eats(counter_with(:tulip, 19)) == [(:ada, :player)]
+  expect who_eats(counter_with(:tulip, 61)) == [(:earl, :player)]
+}
+
+test "the nearer glass gets the customer, and the earlier one wins a tie" {
+  expect who_eats(counter_with(:tulip, 42, 39)) == [(:cleo, :computer)]
+  expect who_eats(counter_with(:tulip, 41, 38)) == [(:cleo, :player)]
+  expect who_eats(counter_with(:tulip, 42, 38)) == [(:cleo, :player)]
+}
+
+test "a glass between two stools feeds both, and its owner gets both tips" {
+  var counter = counter_with(:tulip, 52, 24)
+  bites = serve(edit counter)
+  expect (tips(bites, :player), tips(bites, :computer)) == (9, 3)
+  expect counter.glasses.map(glass => Int(glass.sundae.scoops)) == [2, 6]
+}
+
+test "only one of two customers gets a last scoop, and the glass is cleared" {
+  var counter = counter_with(:mug, 52)
+  expect serve(edit counter).map(bite => bite.customer) == [:dot, :earl]
+  expect serve(edit counter).map(bite => bite.customer) == [:dot]
+  expect counter.glasses == []
+  expect serve(edit counter) == []
+}
