@@ -62,9 +62,9 @@ pub table possessive(clerk: Clerk) -> Str {
   :computer => "the computer's"
 }
 
-fn label(sundae: Sundae) -> Text {
-  "{sundae.kind.name}{glass_picture(sundae)} {sundae.weight()}oz"
-}
+pub fn short_name(sundae: Sundae) -> Text { "{sundae.kind.name}{glass_picture(sundae)}" }
+
+fn label(sundae: Sundae) -> Text { "{short_name(sundae)} {sundae.weight()}oz" }
 
 fn tray_line(heading: Str, sundaes: [Sundae]) -> Text {
   contents = if sundaes.is_empty() { "empty" } else { sundaes.map(label).join("  ") }
