@@ -22,7 +22,9 @@ pub fn choose(round: Round) -> Shot uses nothing {
 
 // How far ahead in tips the clerk would be a few servings after this shot.
 fn lead_after(take round: Round, shot: Shot, wobble: Wobble) -> Int {
-  clerk = round.play(shot, wobble).clerk  // allow(slow-guard): it checks ten glasses at most
+  proved require round.can_slide(shot.kind)
+
+  clerk = round.play(shot, wobble).clerk
   var counter = copy round.counter, bites = copy round.bites
   for _ in 0..min(servings_ahead, round.waiting.size) { bites.extend(serve(edit counter)) }
   tips(bites, clerk) - tips(bites, clerk.rival())

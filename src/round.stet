@@ -48,7 +48,7 @@ pub fn Round.can_slide(self, kind: Kind) -> Bool {
 
 // Slides a glass, and lets the customers eat.
 pub fn Round.play(edit self, shot: Shot, wobble: Wobble) -> Turn {
-  require @can_slide(shot.kind)
+  proved require @can_slide(shot.kind)
 
   claim result.clerk == old @clerk and @clerk != old @clerk
   claim @bites == old @bites + result.bites

@@ -65,10 +65,12 @@ fn brief(move: Move) -> Text {
 
 // Lists what a shot would do with each possible error, which is what the computer weighs too.
 pub fn preview(round: Round, shot: Shot) -> Text {
+  proved require round.can_slide(shot.kind)
+
   var lines: List<Text> = ["  push  chance  you   it  glasses"]
   for same in wobbles.chunks_by(wobble => wobble) {
     var trial = copy round
-    turn = trial.play(shot, same[0])  // allow(slow-guard): it checks ten glasses at most
+    turn = trial.play(shot, same[0])
     earned =
       [turn.clerk, turn.clerk.rival()].map(clerk => "{tips(turn.bites, clerk)}c".pad_start(5))
     glasses = changes(turn).map(brief).join(", ")

@@ -1,0 +1,80 @@
+// A whole contest: its rounds, and everything that's left to chance.
+import random
+import ./computer
+import ./counter { foul_line }
+import ./customer { Bite, tips }
+import ./hand { Hand }
+import ./motion { Patch, counter_length }
+import ./round { Round, Shot, Turn }
+import ./sundae { Clerk }
+
+// Who goes first in each round. Sliding last is an advantage, so each clerk gets to.
+pub const openers: List<Clerk> = [:player, :computer]
+
+pub type Contest {
+  pub readonly round: Round,
+  pub readonly round_number: Int,
+  earlier_bites: List<Bite>,
+  hand: Hand,
+  // This is apart from the hand's generator, so that the water says nothing about coming errors.
+  spills: random.Rng,
+}
+
+pub fn Contest.new(seed: Int) -> Contest {
+  var spills = random.stream(seed, 0)
+  round = Round(openers[0], spill(edit spills))
+  Contest { round, round_number: 1, earlier_bites: [], hand: Hand(random.stream(seed, 1)), spills }
+}
+
+// Wets one patch in each half of the counter beyond the line.
+fn spill(edit rng: random.Rng) -> List<Patch> {
+  middle = (foul_line + counter_length) / 2
+  [patch_between(edit rng, foul_line, middle), patch_between(edit rng, middle, counter_length)]
+}
+
+fn patch_between(edit rng: random.Rng, low: Int, high: Int) -> Patch {
+  length = rng.between(4, 10)
+  first = rng.between(low + 1, high - length)
+  Patch { first, last: first + length - 1 }
+}
+
+// Both clerks' shots go through here, and the error is only drawn once the shot is fixed.
+pub fn Contest.take_turn(edit self, shot: Shot) -> Turn {
+  proved require @round.can_slide(shot.kind)
+
+  claim Hand.wobble.calls.size == 1 and Round.play.calls.size == 1
+  claim before Round.play(_, played, wobble) { played == shot and last Hand.wobble returned wobble }
+
+  @round.play(shot, @hand.wobble())
+}
+
+pub fn Contest.take_computers_turn(edit self) -> Turn {
+  require @round.clerk == :computer
+
+  // It chooses before the error is drawn, sticks to its choice, and gets no second try.
+  claim before computer.choose(_) { not Hand.wobble called }
+  claim before Contest.take_turn(_, shot) { last computer.choose returned shot }
+  claim Hand.wobble.calls.size == 1 and Contest.take_turn.calls.size == 1
+
+  @take_turn(computer.choose(@round))
+}
+
+pub fn Contest.is_over(self) -> Bool { @round.is_over() and @round_number == openers.size }
+
+pub fn Contest.start_next_round(edit self) {
+  require @round.is_over() and not @is_over()
+
+  // No tip is lost or counted again.
+  claim @bites() == (old self).bites()
+
+  @earlier_bites.extend(@round.bites)
+  @round = Round(openers[@round_number], spill(edit @spills))
+  @round_number += 1
+}
+
+pub fn Contest.bites(self) -> List<Bite> { @earlier_bites + @round.bites }
+
+// The clerk with more in tips, or none if they're level.
+pub fn Contest.leader(self) -> Clerk? {
+  Clerk.all.first_where(clerk => tips(@bites(), clerk) > tips(@bites(), clerk.rival()))
+}
