@@ -1,0 +1,32 @@
+fn typed(line: Str) -> Command { parse(line, Round(:player, [])) }
+
+expect typed("tulip 44") == :slide(Shot { kind: :tulip, push: 44 })
+expect typed("  Boat \t 70 ") == :slide(Shot { kind: :boat, push: 70 })
+expect typed("aim par 10") == :aim(Shot { kind: :parfait, push: 10 })
+expect (typed("help"), typed("l"), typed("QUIT")) == (:help, :look, :quit)
+
+test "a glass's first letter is enough" {
+  kind = each(Kind.all)
+  expect typed("{kind.name[..1]} 30") == :slide(Shot { kind, push: 30 })
+}
+
+test "a push has to be a whole number in range" {
+  push = each("9", "71", "-40", "4.5", "hard", "99999999999999999999999")
+  expect typed("mug {push}") fails :bad_push
+}
+
+test "anything else isn't understood" {
+  expect typed(each("", "mug", "bowl 40", "mug 40 50", "aim 40", "é 40")) fails :unknown
+}
+
+test "a glass can be slid only once in a round" {
+  var round = Round(:player, [])
+  _ = round.play(Shot { kind: :mug, push: 40 }, 0)
+  _ = round.play(Shot { kind: :dish, push: 20 }, 0)
+  expect parse(each("mug 40", "aim mug 40"), round) fails :already_slid(:mug)
+  expect parse("dish 40", round) is :slide(_)
+}
+
+test "no line causes a panic" (line: Text) {
+  _ = typed(line) catch _ {}
+}
