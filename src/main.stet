@@ -1,1 +1,90 @@
-fn main() { Console.print("SUNDAES DOWN THE COUNTER") }
+// Plays one contest on standard input and output, a line at a time.
+import cli
+import io
+import ./command
+import ./contest { Contest, openers }
+import ./hand { Hand }
+import ./help
+import ./round { Shot }
+import ./story
+import ./view
+
+// Nothing can draw an error except by taking a shot with it.
+claim never uses Hand.wobble except [Contest.take_turn]
+
+// Slide sundaes down a soda counter, and earn more in tips than the computer does.
+data Options {
+  seed: Int?,  // repeat the same wet patches and the same errors of the hand
+}
+
+Options is cli.Cli { seed as "--seed N" }
+
+fn main() -> u8 {
+  options = cli.read<Options>("sundaes") catch e { return cli.report(e) }
+  var contest = Contest(options.seed else Random.below(Int.max_value()))
+  Console.print(help.introduction())
+  play(edit contest) catch e { return io.report(1, "sundaes: {e}") }
+  0
+}
+
+fn play(edit contest: Contest) {
+  var input = io.stdin()
+  announce_round(contest)
+
+  while not contest.is_over() {
+    if contest.round.is_over() {
+      contest.start_next_round()
+      Console.print("\nThe glasses are cleared, the counter is wiped and the trays are filled.")
+      announce_round(contest)
+    }
+
+    turn = match contest.round.clerk {
+      :computer => contest.take_computers_turn()
+      :player => {
+        shot = ask_for_shot(edit input, contest) else {
+          Console.print("You hang up your apron.")
+          return
+        }
+
+        contest.take_turn(shot)
+      }
+    }
+
+    Console.print("\n{story.tell(turn)}\n")
+    show(contest)
+  }
+
+  Console.print("\n{story.verdict(contest.leader())}")
+}
+
+fn announce_round(contest: Contest) {
+  Console.print("\n--- Round {contest.round_number} of {openers.size} ---")
+  show(contest)
+}
+
+fn show(contest: Contest) {
+  Console.print(view.board(contest.round))
+  Console.print(view.tips_line(contest.bites()))
+}
+
+// Returns none if the player quits, or the input ends.
+fn ask_for_shot(edit input: io.Reader, contest: Contest) -> Shot? {
+  claim if succeeds and result is some(shot) { contest.round.can_slide(shot.kind) }
+
+  loop {
+    Console.print("\nYour slide? (GLASS PUSH, aim GLASS PUSH, look, help or quit)")
+    line = try input.read_line()
+    typed = command.parse(line.utf8_lossy(), contest.round) catch mistake {
+      Console.print(mistake.advice())
+      continue
+    }
+
+    match typed {
+      :slide(shot) => return shot
+      :aim(shot) => Console.print(story.preview(contest.round, shot))
+      :look => show(contest)
+      :help => Console.print(help.rules())
+      :quit => return none
+    }
+  }
+}

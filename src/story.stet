@@ -3,7 +3,7 @@ import ./counter { Move }
 import ./customer { Bite, tips }
 import ./hand { Wobble, wobbles }
 import ./round { Round, Shot, Turn }
-import ./sundae { Sundae }
+import ./sundae { Clerk, Sundae }
 import ./view { possessive }
 
 fn name(sundae: Sundae) -> Text { "{possessive(sundae.owner)} {sundae.kind.name}" }
@@ -81,4 +81,10 @@ pub fn preview(round: Round, shot: Shot) -> Text {
   }
 
   lines.join("\n")
+}
+
+pub table verdict(winner: Clerk?) -> Str {
+  some(:player)   => "Closing time. Your tip jar is fuller: you win!"
+  some(:computer) => "Closing time. The computer wins, and you wash the glasses."
+  none            => "Closing time. It's a draw, so you split a banana split."
 }

@@ -1,0 +1,61 @@
+// These tests run the real main on a simulated machine.
+import server/scenarios { run_command }
+
+const one_round = "boat 48\nmug 60\nparfait 44\ntulip 36\ndish 27\n"
+
+fn with_game(scene: fn()) { scenarios.run(main, autostart: false, scene) }
+
+fn transcript(input: Str, seed: Int = 7) -> Text {
+  run = run_command("--seed {seed}", input: input)
+  expect (run.exit_code, run.stderr) == (0, "")
+  run.stdout
+}
+
+fn lines_with(text: Str, part: Str) -> List<Text> {
+  text.lines().filter(line => line.contains(part)).map(line => "{line}")
+}
+
+// Adds up lines such as "Ada eats from your dish, and tips 3c."
+fn tips_told(text: Str, owner: Str) -> Int {
+  lines_with(text, ", and tips ").filter(line => line.contains(owner)).sum(line => {
+    line.words().last()?.trim_suffix("c.").to_int() else panic("no amount in {line}")
+  })
+}
+
+test "every turn prints the counter and the tips, which add up" with scenarios {
+  with_game(() => {
+    text = transcript(one_round.repeat(2))
+    totals = lines_with(text, "Tips:")
+    expect lines_with(text, "it comes out").size == 20
+    expect (lines_with(text, "===|").size, totals.size) == (22, 22)  // Each round starts with one.
+
+    (yours, its) = (tips_told(text, " your "), tips_told(text, " the computer's "))
+    expect totals[21] == "Tips:     you {yours}c, the computer {its}c"
+    expect 0 < yours < its and text.ends_with("The computer wins, and you wash the glasses.\n")
+  })
+}
+
+test "mistakes and questions cost no turn, and don't change the next error" with scenarios {
+  with_game(() => {
+    plain = transcript(one_round)
+    chatty = transcript("\nboat 99\nhelp\nlook\naim boat 48\n" + one_round)
+    expect lines_with(chatty, "it comes out") == lines_with(plain, "it comes out")
+    expect chatty.contains("A push is a whole number from 10 to 70.")
+    expect chatty.contains(help.rules()) and chatty.contains("4/16")
+    expect lines_with(chatty, "Tips:").size == lines_with(plain, "Tips:").size + 1
+  })
+}
+
+test "the player can quit, or just end the input" with scenarios {
+  with_game(() => {
+    expect transcript("").ends_with("You hang up your apron.\n")
+    expect transcript("quit\nboat 40\n") == transcript("")
+  })
+}
+
+test "another seed gives another counter, and a bad one is refused" with scenarios {
+  with_game(() => {
+    expect transcript("", seed: -1) != transcript("")
+    expect run_command("--seed soon").exit_code == 2
+  })
+}
