@@ -115,18 +115,22 @@ fn advance(edit bodies: [Body], at: Size) {
     knock(edit bodies, at, at - 1)
   } else if at + 1 < bodies.size and target - width < bodies[at + 1].position {
     bodies[at].position = bodies[at + 1].position + width
-    knock(edit bodies, at, at + 1)
+    knock(edit bodies, at + 1, at)
   } else {
     bodies[at].position = target
   }
 }
 
-fn knock(edit bodies: [Body], a: Size, b: Size) {
-  proved require a < bodies.size and b < bodies.size and a != b
+// Collides two glasses that touch, unless they're already parting: a glass can push, but not pull.
+fn knock(edit bodies: [Body], behind: Size, ahead: Size) {
+  proved require ahead < behind < bodies.size
   claim total_energy(bodies) <= total_energy(old bodies)
   claim every at in 0..bodies.size { bodies[at].position == (old bodies)[at].position }
 
-  (speed_a, speed_b) = collide(bodies[a].weight, bodies[a].speed, bodies[b].weight, bodies[b].speed)
-  bodies[a].speed = speed_a
-  bodies[b].speed = speed_b
+  (back, front) = (bodies[behind], bodies[ahead])
+  if back.speed <= front.speed { return }
+
+  (back_speed, front_speed) = collide(back.weight, back.speed, front.weight, front.speed)
+  bodies[behind].speed = back_speed
+  bodies[ahead].speed = front_speed
 }

@@ -30,3 +30,10 @@ test "a light glass bounces back toward the fountain" {
 test "a glass that has fallen is out of the way of the next" {
   expect slide([glass_at(64, weight: 4)], 20, 80, []) == [65, 65]
 }
+
+test "a glass isn't pulled along by one that's moving away from it" {
+  // The light glass holds the middle one up for a tick, while the new glass still touches it.
+  in_a_line = slide([glass_at(33, weight: 4), glass_at(30, weight: 20)], 20, 57, [])
+  alone = slide([glass_at(30, weight: 20)], 20, 57, [])
+  expect in_a_line[2] == alone[1]
+}
