@@ -48,6 +48,19 @@ pub fn Contest.take_turn(edit self, shot: Shot) -> Turn {
   @round.play(shot, @hand.wobble())
 }
 
+// The error depends on the hand alone, and not on the clerk, the shot or the score.
+pub proof fn the_hand_plays_no_favorites(a: Contest, shot_a: Shot, b: Contest, shot_b: Shot) {
+  require a.round.can_slide(shot_a.kind) and b.round.can_slide(shot_b.kind)
+  require identical(a.hand, b.hand)
+  claim wobble_on(a, shot_a) == wobble_on(b, shot_b)
+}
+
+fn wobble_on(take contest: Contest, shot: Shot) -> Int {
+  proved require contest.round.can_slide(shot.kind)
+
+  contest.take_turn(shot).wobble
+}
+
 pub fn Contest.take_computers_turn(edit self) -> Turn {
   require @round.clerk == :computer
 

@@ -53,6 +53,8 @@ pub fn Round.play(edit self, shot: Shot, wobble: Wobble) -> Turn {
   claim result.clerk == old @clerk and @clerk != old @clerk
   claim @bites == old @bites + result.bites
 
+  claim Counter.slide.calls.size == 1 and serve.calls.size == 1
+
   // The wobble counts in full, whoever is pushing.
   claim before Counter.slide(_, _, distance) { distance == shot.push + wobble }
 
