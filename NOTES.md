@@ -12,3 +12,17 @@
 5. A customer eats from the nearest glass, and tips that glass's owner.
 6. The computer's hand is exactly as unsteady as mine.
 7. The computer never knows its error beforehand.
+
+## Other rules
+- Both clerks slide from the same end. The player opens the first round, and the computer the second.
+- Each round starts with an empty counter, two new wet patches and one glass of each kind for each clerk. Scoops that are left at its end earn nothing.
+- A push is from 10 to 70, and carries any glass that many inches on a dry, empty counter. Weight only matters in collisions.
+- A push comes out up to 3 too hard or too soft, with the odds of the difference of two four-sided dice.
+- Two wet inches slow a glass as much as one dry inch.
+- Glasses part at three quarters of the speed at which they met, so a light one can bounce back.
+- A glass stops on a whole inch, so the printed board is all that there is to know.
+- A glass is lost if it stops short of 15 inches or goes past 64. An empty glass is cleared at once.
+- After every slide, each customer eats one scoop from the nearest glass within 5 inches. They go in order from the fountain, and a tie goes to the glass that was slid first.
+- The computer picks the shot with the best average lead in tips, looking up to two more servings ahead. It doesn't foresee the player's reply.
+- Equal tips are a draw.
+- A mistyped line, `aim`, `look` and `help` cost no turn. The end of the input counts as `quit`.
