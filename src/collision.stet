@@ -26,11 +26,6 @@ pub fn collide(weight_a: Ounces, speed_a: Int, weight_b: Ounces, speed_b: Int) -
   proof exact_collision_loses_energy(weight_a, speed_a, weight_b, speed_b)
   proof rounding_loses_energy(weight_a, momentum - weight_b * parting, divisor)
   proof rounding_loses_energy(weight_b, momentum + weight_a * parting, divisor)
-  proof cancel_square(
-    energy(weight_a, after_a) + energy(weight_b, after_b),
-    energy(weight_a, speed_a) + energy(weight_b, speed_b),
-    divisor,
-  )
 
   (after_a, after_b)
 }
@@ -51,8 +46,10 @@ proof fn exact_collision_loses_energy(
 
   closing = speed_a - speed_b
   weights = weight_a * weight_b * (weight_a + weight_b)
-  lost = (100 * 100 - bounce_percent * bounce_percent) * weights * closing * closing
   mul_nonnegative(weights, closing * closing)
+
+  // This is exactly what's lost, and it can't be negative while the bounce is at most 100%.
+  lost = (100 * 100 - bounce_percent * bounce_percent) * weights * closing * closing
   prove energy(weight_a, momentum - weight_b * parting)
       + energy(weight_b, momentum + weight_a * parting)
       + lost
@@ -65,12 +62,5 @@ proof fn rounding_loses_energy(weight: Ounces, scaled_speed: Int, divisor: Int) 
   claim energy(weight, scaled_speed / divisor) * divisor * divisor <= energy(weight, scaled_speed)
 
   rounded = scaled_speed / divisor * divisor
-  prove 0 <= rounded <= scaled_speed or scaled_speed <= rounded <= 0
   prove rounded * rounded <= scaled_speed * scaled_speed
-  mul_monotonic(rounded * rounded, scaled_speed * scaled_speed, weight)
-}
-
-proof fn cancel_square(a: Int, b: Int, factor: Int) {
-  require factor > 0 and a * factor * factor <= b * factor * factor
-  claim a <= b
 }

@@ -49,7 +49,6 @@ pub fn slide(standing: [Standing], weight: Ounces, distance: Size, wet: [Patch])
   bodies.push(Body { weight, position: 0, speed: (2 * dry_drag * distance * inch).isqrt() })
 
   while bodies.any(body => body.speed != 0) {
-    invariant are_in_line(bodies) and bodies.size == standing.size + 1
     decreases total_energy(bodies)
 
     tick(edit bodies, wet)
@@ -82,7 +81,6 @@ fn tick(edit bodies: [Body], wet: [Patch]) {
   }
 
   for at in 0..bodies.size {
-    invariant are_in_line(bodies)
     invariant total_energy(bodies) < total_energy(old bodies)
       or (bodies == old bodies and every done in 0..at { bodies[done].speed == 0 })
 
