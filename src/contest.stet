@@ -48,17 +48,20 @@ pub fn Contest.take_turn(edit self, shot: Shot) -> Turn {
   @round.play(shot, @hand.wobble())
 }
 
-// The error depends on the hand alone, and not on the clerk, the shot or the score.
-pub proof fn the_hand_plays_no_favorites(a: Contest, shot_a: Shot, b: Contest, shot_b: Shot) {
-  require a.round.can_slide(shot_a.kind) and b.round.can_slide(shot_b.kind)
-  require identical(a.hand, b.hand)
-  claim wobble_on(a, shot_a) == wobble_on(b, shot_b)
-}
+// This error and all later ones depend on the hand alone, and not on the clerk, the shot or the
+// score. It's never run, and is only a function because a claim can't change a contest.
+pub fn the_hand_plays_no_favorites(
+  take a: Contest,
+  shot_a: Shot,
+  take b: Contest,
+  shot_b: Shot,
+) -> ProofOnly<Bool> {
+  proved require a.round.can_slide(shot_a.kind) and b.round.can_slide(shot_b.kind)
+  proved require identical(a.hand, b.hand)
+  claim result
 
-fn wobble_on(take contest: Contest, shot: Shot) -> Int {
-  proved require contest.round.can_slide(shot.kind)
-
-  contest.take_turn(shot).wobble
+  (turn_a, turn_b) = (a.take_turn(shot_a), b.take_turn(shot_b))
+  proof_only(turn_a.wobble == turn_b.wobble and identical(a.hand, b.hand))
 }
 
 pub fn Contest.take_computers_turn(edit self) -> Turn {

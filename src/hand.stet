@@ -7,7 +7,8 @@ pub type Wobble = Int where -3 <= it <= 3
 // Each entry is equally likely. Both the hand and the computer's plans go by this list.
 pub const wobbles: List<Wobble> = [-3, -2, -2, -1, -1, -1, 0, 0, 0, 0, 1, 1, 1, 2, 2, 3]
 
-pub type Hand { rng: random.Rng }
+// A hand can't be copied, and so nor can a contest: a copy would give away the errors to come.
+pub unique type Hand { rng: random.Rng }
 
 pub fn Hand.new(rng: random.Rng) -> Hand { Hand { rng } }
 

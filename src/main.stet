@@ -2,15 +2,31 @@
 import cli
 import io
 import ./command
+import ./computer
 import ./contest { Contest, openers }
 import ./hand { Hand }
 import ./help
-import ./round { Shot }
+import ./round { Round, Shot }
 import ./story
 import ./view
 
 // Nothing can draw an error except by taking a shot with it.
 claim never uses Hand.wobble except [Contest.take_turn]
+
+// Nor can a shot be taken without an error. The computer's plans and `aim` only read the round.
+claim never uses Round.play except [Contest.take_turn, computer.choose, story.preview]
+
+// There's one contest and one hand, so no shot can be tried out on a twin from the same seed.
+claim before Contest.new(_) { not Contest.new called }
+claim before Hand.new(_) { not Hand.new called }
+
+// The player's shot is the one that was typed, and the computer's goes by the round alone.
+claim before Contest.take_turn(contest, shot) {
+  match contest.round.clerk {
+    :computer => last computer.choose(seen) returned shot and seen == contest.round
+    :player => last command.parse returned :slide(shot)
+  }
+}
 
 // Slide sundaes down a soda counter, and earn more in tips than the computer does.
 data Options {

@@ -1,5 +1,6 @@
 // These tests run the real main on a simulated machine.
 import server/scenarios { run_command }
+import ./hand { Wobble }
 
 const one_round = "boat 48\nmug 60\nparfait 44\ntulip 36\ndish 27\n"
 
@@ -22,6 +23,17 @@ fn tips_told(text: Str, owner: Str) -> Int {
   })
 }
 
+// Reads the error from a line such as "You push the mug at 60, and it comes out 2 too soft."
+fn wobble_told(line: Str) -> Wobble {
+  size = line.cut_text("comes out ").1?.words().first()?.to_int() else 0
+  if line.ends_with("too soft.") { -size } else { size }
+}
+
+fn typed_shot(line: Str, round: Round) -> Shot {
+  :slide(shot) = command.parse(line, round) else panic("{line} isn't a shot")
+  shot
+}
+
 test "every turn prints the counter and the tips, which add up" with scenarios {
   with_game(() => {
     text = transcript(one_round.repeat(2))
@@ -32,6 +44,24 @@ test "every turn prints the counter and the tips, which add up" with scenarios {
     (yours, its) = (tips_told(text, " your "), tips_told(text, " the computer's "))
     expect totals[21] == "Tips:     you {yours}c, the computer {its}c"
     expect 0 < yours < its and text.ends_with("The computer wins, and you wash the glasses.\n")
+  })
+}
+
+test "the computer's shots are those that an onlooker would work out for it" with scenarios {
+  with_game(() => {
+    seed = each(7, 8)
+    lines = lines_with(transcript(one_round, seed), "it comes out").first_items(10)
+    var round = copy Contest(seed).round
+    for at, line in lines {
+      shot = match round.clerk {
+        :computer => computer.choose(round)
+        :player => typed_shot(one_round.lines()[at / 2], round)
+      }
+
+      expect story.tell(round.play(shot, wobble_told(line))).lines()[0] == line
+    }
+
+    expect round.is_over()
   })
 }
 
