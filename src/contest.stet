@@ -21,6 +21,10 @@ pub type Contest {
 }
 
 pub fn Contest.new(seed: Int) -> Contest {
+  // Each generator gets the whole seed, and a stream of it that no other has.
+  claim before random.stream(from, index) { from == seed and not random.stream(_, index) called }
+  claim before Hand.new(rng) { last random.stream returned rng }
+
   var spills = random.stream(seed, 0)
   round = Round(openers[0], spill(edit spills))
   Contest { round, round_number: 1, earlier_bites: [], hand: Hand(random.stream(seed, 1)), spills }
@@ -82,6 +86,9 @@ pub fn Contest.start_next_round(edit self) {
 
   // No tip is lost or counted again.
   claim @bites() == (old self).bites()
+
+  // The hand carries on, so that the first round's errors don't come again.
+  claim identical(@hand, old @hand)
 
   @earlier_bites.extend(@round.bites)
   @round = Round(openers[@round_number], spill(edit @spills))

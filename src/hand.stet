@@ -7,12 +7,23 @@ pub type Wobble = Int where -3 <= it <= 3
 // Each entry is equally likely. Both the hand and the computer's plans go by this list.
 pub const wobbles: List<Wobble> = [-3, -2, -2, -1, -1, -1, 0, 0, 0, 0, 1, 1, 1, 2, 2, 3]
 
+// They have the odds of the difference of two four-sided dice.
+claim every wobble: Wobble { wobbles.count(entry => entry == wobble) == 4 - wobble.abs() }
+
 // A hand can't be copied, and so nor can a contest: a copy would give away the errors to come.
 pub unique type Hand { rng: random.Rng }
 
 pub fn Hand.new(rng: random.Rng) -> Hand { Hand { rng } }
 
-pub fn Hand.wobble(edit self) -> Wobble { wobbles[@rng.below(wobbles.size)] }
+pub fn Hand.wobble(edit self) -> Wobble {
+  // It's one draw, in which every entry has the same chance.
+  claim random.Rng.below.calls.size == 1
+  claim any random.Rng.below(_, choices) returned drawn {
+    choices == wobbles.size and result == wobbles[drawn]
+  }
+
+  wobbles[@rng.below(wobbles.size)]
+}
 
 test "the hand errs like the difference of two four-sided dice" {
   var hand = Hand(random.new(1)), seen = Map<Int, Int>()

@@ -20,6 +20,16 @@ claim never uses Round.play except [Contest.take_turn, computer.choose, story.pr
 claim before Contest.new(_) { not Contest.new called }
 claim before Hand.new(_) { not Hand.new called }
 
+// Unless the player asks for a seed, it's drawn from too many for anyone to learn their errors.
+claim before Contest.new(seed) {
+  any cli.read<Options>(_, _, _, _, _) returned options {
+    match options.seed {
+      some(asked) => seed == asked
+      none => last Random.below(Int.max_value()) returned seed
+    }
+  }
+}
+
 // The player's shot is the one that was typed, and the computer's goes by the round alone.
 claim before Contest.take_turn(contest, shot) {
   match contest.round.clerk {

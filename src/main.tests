@@ -83,6 +83,15 @@ test "the player can quit, or just end the input" with scenarios {
   })
 }
 
+test "without a seed, the water and the errors are new each time" with scenarios {
+  with_game(() => {
+    texts = List.filled_by(4, _ => run_command("", input: one_round).stdout)
+    waters = texts.map(text => lines_with(text, "Wet:").join("\n"))
+    errors = texts.map(text => lines_with(text, "it comes out").map(line => wobble_told(line)))
+    expect (Set.of(waters).size, Set.of(errors).size) == (4, 4)
+  })
+}
+
 test "another seed gives another counter, and a bad one is refused" with scenarios {
   with_game(() => {
     expect transcript("", seed: -1) != transcript("")
