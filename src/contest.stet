@@ -2,11 +2,11 @@
 import random
 import ./computer
 import ./counter { foul_line }
-import ./customer { Bite, tips }
+import ./customer { Bite, bites_from, earned, tips }
 import ./hand { Hand }
 import ./motion { Patch, counter_length }
 import ./round { Round, Shot, Turn }
-import ./sundae { Clerk }
+import ./sundae { Clerk, Kind }
 
 // Who goes first in each round. Sliding last is an advantage, so each clerk gets to.
 pub const openers: List<Clerk> = [:player, :computer]
@@ -19,6 +19,10 @@ pub type Contest {
   // This is apart from the hand's generator, so that the water says nothing about coming errors.
   spills: random.Rng,
 }
+  // Each finished round has paid for one sundae of each kind, at most, for each clerk.
+  claim every owner: Clerk, kind: Kind {
+    bites_from(@earlier_bites, owner, kind) <= kind.scoops * (@round_number - 1)
+  }
 
 pub fn Contest.new(seed: Int) -> Contest {
   // Each generator gets the whole seed, and a stream of it that no other has.
@@ -48,6 +52,9 @@ pub fn Contest.take_turn(edit self, shot: Shot) -> Turn {
 
   claim Hand.wobble.calls.size == 1 and Round.play.calls.size == 1
   claim before Round.play(_, played, wobble) { played == shot and last Hand.wobble returned wobble }
+
+  // The tips that the turn tells of are added to the score, and no others.
+  claim @bites() == (old self).bites() + result.bites
 
   @round.play(shot, @hand.wobble())
 }
@@ -95,9 +102,24 @@ pub fn Contest.start_next_round(edit self) {
   @round_number += 1
 }
 
-pub fn Contest.bites(self) -> List<Bite> { @earlier_bites + @round.bites }
+pub fn Contest.bites(self) -> List<Bite> {
+  // Nobody is paid for more scoops than they've been given to slide.
+  claim every owner: Clerk, kind: Kind {
+    bites_from(result, owner, kind) <= kind.scoops * @round_number
+  }
+
+  @earlier_bites + @round.bites
+}
 
 // The clerk with more in tips, or none if they're level.
 pub fn Contest.leader(self) -> Clerk? {
+  spec yours = earned(@bites(), :player)
+  spec its = earned(@bites(), :computer)
+  claim match result {
+    some(:player) => yours > its
+    some(:computer) => its > yours
+    none => yours == its
+  }
+
   Clerk.all.first_where(clerk => tips(@bites(), clerk) > tips(@bites(), clerk.rival()))
 }

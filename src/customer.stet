@@ -17,7 +17,14 @@ pub const reach = 5
 // One scoop that was eaten. The sundae is as it was just before.
 pub data Bite { customer: Customer, sundae: Sundae }
 
+// What a clerk is owed: one tip for each scoop that was eaten from that clerk's glasses.
+pub spec fn earned(bites: [Bite], clerk: Clerk) -> Int {
+  bites.filter(bite => bite.sundae.owner == clerk).sum(bite => bite.customer.tip)
+}
+
 pub fn tips(bites: [Bite], clerk: Clerk) -> Int {
+  claim result == earned(bites, clerk)
+
   bites.sum(bite => if bite.sundae.owner == clerk { bite.customer.tip } else { 0 })
 }
 

@@ -38,6 +38,11 @@ claim before Contest.take_turn(contest, shot) {
   }
 }
 
+// A winner is only named at closing time, and it's whoever leads then.
+claim before story.verdict(winner) {
+  any Contest.leader(contest) returned leader { leader == winner and contest.is_over() }
+}
+
 // Slide sundaes down a soda counter, and earn more in tips than the computer does.
 data Options {
   seed: Int?,  // repeat the same wet patches and the same errors of the hand

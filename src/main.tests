@@ -34,6 +34,18 @@ fn typed_shot(line: Str, round: Round) -> Shot {
   shot
 }
 
+// What a player would type in the contest with this seed, if they played as the computer does.
+fn expert_input(seed: Int) -> Text {
+  var contest = Contest(seed), input = ""
+  while not contest.is_over() {
+    if contest.round.is_over() { contest.start_next_round() }
+    turn = contest.take_turn(computer.choose(contest.round))
+    if turn.clerk == :player { input.add("{turn.shot.kind.name} {turn.shot.push}\n") }
+  }
+
+  input
+}
+
 test "every turn prints the counter and the tips, which add up" with scenarios {
   with_game(() => {
     text = transcript(one_round.repeat(2))
@@ -44,6 +56,24 @@ test "every turn prints the counter and the tips, which add up" with scenarios {
     (yours, its) = (tips_told(text, " your "), tips_told(text, " the computer's "))
     expect totals[21] == "Tips:     you {yours}c, the computer {its}c"
     expect 0 < yours < its and text.ends_with("The computer wins, and you wash the glasses.\n")
+  })
+}
+
+test "one cent decides the contest either way, and equal tips are a draw" with scenarios {
+  // In each of these, one of the two rounds alone would give another verdict.
+  (seed, lead, verdict) = each(
+    (13, 1, "Closing time. Your tip jar is fuller: you win!"),
+    (8, 0, "Closing time. It's a draw, so you split a banana split."),
+    (19, -1, "Closing time. The computer wins, and you wash the glasses."),
+  )
+
+  with_game(() => {
+    text = transcript(expert_input(seed), seed)
+    (yours, its) = (tips_told(text, " your "), tips_told(text, " the computer's "))
+    expect yours - its == lead
+    expect text.ends_with("Tips:     you {yours}c, the computer {its}c\n\n{verdict}\n")
+    expect lines_with(text, "--- Round") == ["--- Round 1 of 2 ---", "--- Round 2 of 2 ---"]
+    expect lines_with(text, "it comes out").size == 20
   })
 }
 
