@@ -11,13 +11,53 @@ const servings_ahead = 2
 pub fn choose(round: Round) -> Shot uses nothing {
   claim round.can_slide(result.kind)
 
-  var shots = List<Shot>()
-  for sundae in round.tray(round.clerk) {
-    for push in min_push..=max_push { shots.push(Shot { kind: sundae.kind, push }) }
+  // No glass on the tray would do better with any push.
+  claim every shot: Shot {
+    if round.can_slide(shot.kind) { weigh(round, shot) <= weigh(round, result) }
   }
 
-  shots.max_by(shot => wobbles.sum(wobble => lead_after(copy round, shot, wobble)))
+  possible_shots(round).max_by(shot => weigh(round, shot))
     else panic("the clerk whose turn it is has a glass")
+}
+
+fn possible_shots(round: Round) -> List<Shot> {
+  claim every shot: Shot { result.has(shot) == round.can_slide(shot.kind) }
+
+  var shots = List<Shot>()
+  tray = round.tray(round.clerk)
+  for at, sundae in tray {
+    invariant every shot: Shot {
+      shots.has(shot) == tray[..at].any(done => done.kind == shot.kind)
+    }
+
+    for push in min_push..max_push + 1 {
+      invariant every shot: Shot {
+        shots.has(shot)
+          == (tray[..at].any(done => done.kind == shot.kind)
+            or (shot.kind == sundae.kind and shot.push < push))
+      }
+
+      shots.push(Shot { kind: sundae.kind, push })
+    }
+  }
+
+  shots
+}
+
+// Adds up the leads that a shot would give, over the hand's equally likely errors.
+fn weigh(round: Round, shot: Shot) -> Int {
+  proved require round.can_slide(shot.kind)
+
+  // All seven errors count, each by the odds of the difference of two four-sided dice.
+  claim result
+    == 4 * lead_after(round, shot, 0)
+      + 3 * (lead_after(round, shot, -1) + lead_after(round, shot, 1))
+      + 2 * (lead_after(round, shot, -2) + lead_after(round, shot, 2))
+      + (lead_after(round, shot, -3) + lead_after(round, shot, 3))
+
+  var total = 0
+  for wobble in wobbles { total += lead_after(copy round, shot, wobble) }
+  total
 }
 
 // How far ahead in tips the clerk would be a few servings after this shot.

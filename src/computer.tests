@@ -1,4 +1,5 @@
 import ./motion { Patch }
+import ./round { Push }
 
 test "it aims for the middle of the best gap, where an inch's error does no harm" {
   // With a steady hand, 51, 52 and 53 would all feed both Dot and Earl.
@@ -21,4 +22,54 @@ test "it knocks a well-placed rival off the counter" {
   var round = Round(:player, [])
   _ = round.play(Shot { kind: :boat, push: 52 }, 0)
   expect round.play(choose(round), 0).moves.map(move => move.fate()) == [:fell, :stands]
+}
+
+test "it counts on two more servings, but on none after the round's end" {
+  (short_slides, servings) = each((0, 3), (7, 3), (8, 2), (9, 1))
+  var round = Round(:player, [])
+  for _ in 0..short_slides {
+    _ = round.play(Shot { kind: round.tray(round.clerk)[0].kind, push: 10 }, 0)
+  }
+
+  // Only Earl can reach it, and he tips 5c.
+  expect lead_after(round, Shot { kind: :boat, push: 58 }, -2) == 5 * servings
+}
+
+// A plain version of the computer's rule. It throws the two dice every way that they can fall.
+fn worth(round: Round, shot: Shot) -> Int {
+  var total = 0
+  for first_die in 1..=4 {
+    for second_die in 1..=4 {
+      var trial = copy round
+      var bites = copy trial.play(shot, first_die - second_die).bites, counter = copy trial.counter
+      if trial.waiting.size >= 1 { bites.extend(serve(edit counter)) }
+      if trial.waiting.size >= 2 { bites.extend(serve(edit counter)) }
+      for bite in bites {
+        total += if bite.sundae.owner == round.clerk {
+          bite.customer.tip
+        } else {
+          -bite.customer.tip
+        }
+      }
+    }
+  }
+
+  total
+}
+
+test "at every turn of a round, no shot is worth more than its choice" {
+  pushes: [Push; 10] =
+    each([52, 44, 28, 60, 36, 70, 45, 21, 57, 33], [30, 34, 66, 49, 25, 40, 62, 53, 19, 47])
+  var round = Round(:player, [Patch { first: 22, last: 27 }, Patch { first: 47, last: 55 }])
+  for push in pushes {
+    tray = round.tray(round.clerk)
+    best = worth(round, choose(round))
+    for sundae in tray {
+      for other in 10..=70 {
+        expect worth(round, Shot { kind: sundae.kind, push: other }) <= best
+      }
+    }
+
+    _ = round.play(Shot { kind: tray[push % tray.size].kind, push }, 0)
+  }
 }
