@@ -95,6 +95,16 @@ fn slow_down(edit bodies: [Body], at: Size, wet: [Patch]) {
   claim are_in_line(bodies)
   claim total_energy(bodies) < total_energy(old bodies)
 
+  // Water halves the drag, for every glass and in either direction. Drag never turns a glass round.
+  spec body = (old bodies)[at]
+  spec is_on_water = any patch in wet {
+    patch.first * inch - inch / 2 <= body.position < patch.last * inch + inch / 2
+  }
+
+  claim bodies[at].speed
+    == body.speed.sign()
+      * max(body.speed.abs() - if is_on_water { dry_drag / 2 } else { dry_drag }, 0)
+
   speed = bodies[at].speed
   drag = if is_wet(wet, nearest_inch(bodies[at].position)) { wet_drag } else { dry_drag }
   bodies[at].speed = if speed > 0 { max(speed - drag, 0) } else { min(speed + drag, 0) }
@@ -105,6 +115,17 @@ fn advance(edit bodies: [Body], at: Size) {
   proved require at < bodies.size and not bodies[at].has_fallen() and are_in_line(bodies)
   claim are_in_line(bodies)
   claim total_energy(bodies) <= total_energy(old bodies)
+
+  // Only a knock holds a glass up or changes a speed, and only glasses that touch are knocked.
+  claim knock called or every other, body in old bodies {
+    bodies[other]
+      == if other == at { Body { ..body, position: body.position + body.speed } } else { body }
+  }
+
+  claim before knock(line, behind, ahead) {
+    (behind == at or ahead == at)
+      and line[behind].position + glass_width * inch == line[ahead].position
+  }
 
   target = bodies[at].position + bodies[at].speed
   width = glass_width * inch
@@ -124,6 +145,12 @@ fn knock(edit bodies: [Body], behind: Size, ahead: Size) {
   proved require ahead < behind < bodies.size
   claim total_energy(bodies) <= total_energy(old bodies)
   claim every at in 0..bodies.size { bodies[at].position == (old bodies)[at].position }
+
+  // They're left parting or level, and no other glass feels it.
+  claim bodies[behind].speed <= bodies[ahead].speed
+  claim every at in 0..bodies.size {
+    at == behind or at == ahead or bodies[at] == (old bodies)[at]
+  }
 
   (back, front) = (bodies[behind], bodies[ahead])
   if back.speed <= front.speed { return }

@@ -27,6 +27,22 @@ test "a light glass bounces back toward the fountain" {
   expect slide([glass_at(30, weight: 20)], 4, 57, []) == [33, 21]
 }
 
+test "water is as fast for a glass that bounces back, or that's knocked onto it" {
+  // The four wet inches on the way there count as two, so the glasses meet as in the test above.
+  expect slide([glass_at(30, weight: 20)], 4, 55, [Patch { first: 22, last: 25 }]) == [33, 19]
+  expect slide([glass_at(30)], 10, 40, [Patch { first: 33, last: 38 }]) == [43, 27]
+}
+
+test "a glass that bounces back knocks the one behind it" {
+  var bodies: List<Body> = [
+    Body { weight: 10, position: 30 * inch, speed: -800 },
+    Body { weight: 10, position: 27 * inch, speed: 0 },
+  ]
+
+  advance(edit bodies, 0)
+  expect bodies.map(body => body.speed) == [-100, -700]
+}
+
 test "a glass that has fallen is out of the way of the next" {
   expect slide([glass_at(64, weight: 4)], 20, 80, []) == [65, 65]
 }
@@ -36,4 +52,67 @@ test "a glass isn't pulled along by one that's moving away from it" {
   in_a_line = slide([glass_at(33, weight: 4), glass_at(30, weight: 20)], 20, 57, [])
   alone = slide([glass_at(30, weight: 20)], 20, 57, [])
   expect in_a_line[2] == alone[1]
+}
+
+// This model has no ticks. A glass has a range in dry inches, and a wet inch uses up half of one.
+fn range_per_inch(wet: [Patch], mark: Int) -> F64 {
+  if wet.any(patch => patch.first <= mark <= patch.last) { 0.5 } else { 1.0 }
+}
+
+// Where a glass stops, to a hundredth of an inch. A negative range is toward the fountain.
+fn coast(from: Int, range: F64, wet: [Patch]) -> F64 {
+  var position = F64(from), left = range.abs()
+  step = if range < 0.0 { -0.01 } else { 0.01 }
+  while left > 0.0 and position < 65.0 {
+    left -= 0.01 * range_per_inch(wet, (position + step / 2.0).round().to_int_clamped(-99, 99))
+    position += step
+  }
+
+  position
+}
+
+type Mark = Int where 15 <= it <= 64
+type Weight = Int where 5 <= it <= 25
+
+// A glass is pushed hard enough to hit one that stands at `target`.
+fn expect_laws_of_motion(target: Mark, front: Weight, push: Size, back: Weight, wet: [Patch]) {
+  contact = target - 3
+  var left = F64(push)
+  for mark in 0..contact {
+    left -= (range_per_inch(wet, mark) + range_per_inch(wet, mark + 1)) / 2.0
+  }
+
+  // These are shares of the speed at which they met, and a range goes by the square of the speed.
+  onward = 1.75 * F64(back) / F64(front + back)
+  stops = slide([glass_at(target, front)], back, push, wet)
+  for (stop, from, share) in [(stops[0], target, onward), (stops[1], contact, onward - 0.75)] {
+    range = left * share * share.abs()
+
+    // The real glass meets the water's edges and the other glass partway through a tick. That can
+    // cost 2.5 ticks' travel before the knock, and 1.5 after it. Then it's rounded to a whole inch.
+    tick_length = (F64(push) * 12.0 / 40_000.0).sqrt()
+    slack = tick_length * (2.5 * share * share + 1.5 * share.abs()) + 0.02
+    expect coast(from, range - slack, wet) - 0.5 <= F64(stop)
+    expect F64(stop) <= coast(from, range + slack, wet) + 0.5
+  }
+}
+
+test "two glasses stop where the laws of motion put them" (
+  marks: [Mark; 4],
+  front: Weight,
+  back: Weight,
+) {
+  wet = [
+    Patch { first: marks[2], last: marks[2] + 9 },
+    Patch { first: marks[3], last: marks[3] + 3 },
+  ]
+
+  expect_laws_of_motion(marks[0], front, min(marks[0] + marks[1] - 15, 73), back, wet)
+}
+
+test "a hard knock onto water, which magnifies a tick's error the most" {
+  expect_laws_of_motion(33, 5, 38, 25, [
+    Patch { first: 50, last: 59 },
+    Patch { first: 19, last: 22 },
+  ])
 }
