@@ -52,6 +52,7 @@ pub fn Contest.take_turn(edit self, shot: Shot) -> Turn {
 
   claim Hand.wobble.calls.size == 1 and Round.play.calls.size == 1
   claim before Round.play(_, played, wobble) { played == shot and last Hand.wobble returned wobble }
+  claim result.shot == shot and last Hand.wobble returned result.wobble
 
   // The tips that the turn tells of are added to the score, and no others.
   claim @bites() == (old self).bites() + result.bites

@@ -49,6 +49,21 @@ pub fn Counter.slide(edit self, sundae: Sundae, distance: Size) -> List<Move> {
       <= scoops_in(old @glasses, owner, kind) + sundae.scoops_of(owner, kind)
   }
 
+  // Where the glasses stop goes by their weights, the push and the water, and not by their owners.
+  claim motion.slide.calls.size == 1
+  claim any motion.slide(standing, weight, pushed, wet) returned stops {
+    standing == (old @glasses).map(glass => Standing {
+      weight: glass.sundae.weight(),
+      position: glass.position,
+    })
+      and weight == sundae.weight()
+      and pushed == distance
+      and wet == old @wet
+      and result.map(move => move.to) == stops
+  }
+
+  claim @wet == old @wet
+
   standing =
     @glasses.map(glass => Standing { weight: glass.sundae.weight(), position: glass.position })
   stops = motion.slide(standing, sundae.weight(), distance, @wet)
@@ -82,6 +97,15 @@ pub fn Counter.take_scoop(edit self, at: Size) {
   claim every owner: Clerk, kind: Kind {
     scoops_in(old @glasses, owner, kind) - scoops_in(@glasses, owner, kind)
       == if eaten.is_the(owner, kind) { 1 } else { 0 }
+  }
+
+  // Eating moves no glass, and dries no water.
+  claim @glasses[..at] == (old @glasses)[..at] and @wet == old @wet
+  claim if eaten.scoops == 1 {
+    @glasses[at..] == (old @glasses)[at + 1..]
+  } else {
+    @glasses[at].position == (old @glasses)[at].position
+      and @glasses[at + 1..] == (old @glasses)[at + 1..]
   }
 
   if @glasses[at].sundae.scoops == 1 {

@@ -50,6 +50,17 @@ fn Customer.eat(self, edit counter: Counter) -> Bite? {
     }
   }
 
+  // The scoop comes out of the nearest glass, and a tie goes to the one that's ahead.
+  claim before Counter.take_scoop(_, at) {
+    every other, glass in glasses {
+      if other < at {
+        (glasses[at].position - @stool).abs() < (glass.position - @stool).abs()
+      } else {
+        (glasses[at].position - @stool).abs() <= (glass.position - @stool).abs()
+      }
+    }
+  }
+
   at = try counter.glasses.find_min_by(glass => @distance(glass.position))
   nearest = counter.glasses[at]
   if not @can_reach(nearest.position) { return none }
@@ -66,8 +77,17 @@ pub fn serve(edit counter: Counter) -> List<Bite> {
       == scoops_in(old counter.glasses, owner, kind)
   }
 
+  // Everyone gets one turn, in order, and so at most one scoop.
+  claim Customer.eat.calls.size == Customer.all.size
+  claim before Customer.eat(customer, _) { Int(customer) == Customer.eat.calls.size }
+  claim every customer: Customer { result.count(bite => bite.customer == customer) <= 1 }
+
   var bites = List<Bite>()
-  for customer in Customer.all {
+  for at, customer in Customer.all {
+    invariant every other: Customer {
+      bites.count(bite => bite.customer == other) <= if Int(other) < at { 1 } else { 0 }
+    }
+
     if customer.eat(edit counter) is some(bite) { bites.push(bite) }
   }
 

@@ -22,6 +22,21 @@ test "the nearer glass gets the customer, and the earlier one wins a tie" {
   expect who_eats(counter_with(:tulip, 42, 38)) == [(:cleo, :player)]
 }
 
+test "a tie goes to the earlier glass, whoever owns it" {
+  first = each(Clerk.all)
+  var counter = Counter([])
+  _ = counter.slide(Sundae.full(first, :tulip), 42)
+  _ = counter.slide(Sundae.full(first.rival(), :tulip), 38)
+  expect who_eats(counter) == [(:cleo, first)]
+}
+
+test "on a full counter, all five customers eat once each, in order" {
+  var counter = counter_with(:tulip, 52, 36)
+  _ = counter.slide(Sundae.full(:player, :mug), 24)
+  expect who_eats(counter)
+    == [(:ada, :player), (:bert, :computer), (:cleo, :computer), (:dot, :player), (:earl, :player)]
+}
+
 test "a glass between two stools feeds both, and its owner gets both tips" {
   var counter = counter_with(:tulip, 52, 24)
   bites = serve(edit counter)

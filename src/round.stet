@@ -58,6 +58,15 @@ pub fn Round.play(edit self, shot: Shot, wobble: Wobble) -> Turn {
   // The wobble counts in full, whoever is pushing.
   claim before Counter.slide(_, _, distance) { distance == shot.push + wobble }
 
+  // The clerk's own glass is slid before anyone eats, and the turn tells what really happened.
+  claim before Counter.slide(_, sundae, _) {
+    sundae.is_the(old @clerk, shot.kind) and not serve called
+  }
+
+  claim result.shot == shot and result.wobble == wobble
+  claim last Counter.slide returned moves and moves == result.moves
+  claim last serve returned bites and bites == result.bites
+
   clerk = @clerk
   at = @waiting.find_where(sundae => sundae.is_the(clerk, shot.kind)) else panic("it's on the tray")
   moves = @counter.slide(@waiting.remove(at), shot.push + wobble)

@@ -27,3 +27,17 @@ test "in a whole round, each scoop is eaten once, lost or left over" (
     expect round.bites.count(other => other.sundae == bite.sundae) == 1
   }
 }
+
+test "the same shots go the same way for either clerk" (pushes: [(u8, Push, Wobble); 10]) {
+  wet = [Patch { first: 20, last: 26 }, Patch { first: 45, last: 50 }]
+  var round = Round(:player, wet), mirror = Round(:computer, wet)
+  for (choice, push, wobble) in pushes {
+    tray = round.tray(round.clerk)
+    shot = Shot { kind: tray[Int(choice) % tray.size].kind, push }
+    stops = round.play(shot, wobble).moves.map(move => move.to)
+    expect mirror.play(shot, wobble).moves.map(move => move.to) == stops
+    for clerk in Clerk.all {
+      expect customer.tips(round.bites, clerk) == customer.tips(mirror.bites, clerk.rival())
+    }
+  }
+}
