@@ -4,6 +4,8 @@ expect typed("tulip 44") == :slide(Shot { kind: :tulip, push: 44 })
 expect typed("  Boat \t 70 ") == :slide(Shot { kind: :boat, push: 70 })
 expect typed("aim par 10") == :aim(Shot { kind: :parfait, push: 10 })
 expect (typed("help"), typed("l"), typed("QUIT")) == (:help, :look, :quit)
+expect (typed("h"), typed("?"), typed("look"), typed("q")) == (:help, :help, :look, :quit)
+expect typed("a d 25") == :aim(Shot { kind: :dish, push: 25 })
 
 test "a glass's first letter is enough" {
   kind = each(Kind.all)
@@ -26,6 +28,8 @@ test "a glass can be slid only once in a round" {
   expect parse(each("mug 40", "aim mug 40"), round) fails :already_slid(:mug)
   expect parse("dish 40", round) is :slide(_)
 }
+
+expect Mistake.already_slid(:mug).advice() == "You've already slid your mug in this round."
 
 test "no line causes a panic" (line: Text) {
   _ = typed(line) catch _ {}

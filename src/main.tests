@@ -106,6 +106,24 @@ test "mistakes and questions cost no turn, and don't change the next error" with
   })
 }
 
+test "aim and look show the round as it stands, and each turn shows its own" with scenarios {
+  with_game(() => {
+    text = transcript("boat 48\naim mug 61\nlook\n")
+    errors = lines_with(text, "it comes out").map(line => wobble_told(line))
+    var round = copy Contest(7).round
+    yours = story.tell(round.play(Shot { kind: :boat, push: 48 }, errors[0]))
+    expect text.contains("\n{yours}\n\n{view.board(round)}\n{view.tips_line(round.bites)}\n")
+
+    its = story.tell(round.play(computer.choose(round), errors[1]))
+    board = "{view.board(round)}\n{view.tips_line(round.bites)}\n"
+    prompt = "\nYour slide? (GLASS PUSH, aim GLASS PUSH, look, help or quit)\n"
+    preview = story.preview(round, Shot { kind: :mug, push: 61 })
+    expect text.ends_with(
+      "\n{its}\n\n{board}{prompt}{preview}\n{prompt}{board}{prompt}You hang up your apron.\n"
+    )
+  })
+}
+
 test "the player can quit, or just end the input" with scenarios {
   with_game(() => {
     expect transcript("").ends_with("You hang up your apron.\n")

@@ -1,3 +1,5 @@
+import ./motion { Patch }
+
 test "a turn tells of the push, each glass that moved and each tip" {
   var round = Round(:player, [])
   expect tell(round.play(Shot { kind: :boat, push: 50 }, 2)) == """
@@ -35,5 +37,20 @@ test "a preview has a row for each error" {
         63    3/16   0c   0c  tulip(4) to 63
         64    2/16   0c   0c  tulip(4) to 64
         65    1/16   0c   0c  tulip(4) falls
+    """
+}
+
+test "a preview counts the water, the other glasses and only this turn's tips" {
+  var round = Round(:computer, [Patch { first: 16, last: 19 }])
+  _ = round.play(Shot { kind: :mug, push: 20 }, 0)
+  expect preview(round, Shot { kind: :dish, push: 50 }) == """
+      push  chance  you   it  glasses
+        47    1/16   0c   6c  dish(2) to 15, mug[2] to 28
+        48    2/16   0c   6c  dish(2) to 15, mug[2] to 29
+        49    3/16   0c   6c  dish(2) to 15, mug[2] to 29
+        50    4/16   0c   6c  dish(2) to 15, mug[2] to 29
+        51    3/16   0c   6c  dish(2) to 15, mug[2] to 29
+        52    2/16   0c   3c  dish(2) short, mug[2] to 30
+        53    1/16   0c   3c  dish(2) short, mug[2] to 30
     """
 }

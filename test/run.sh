@@ -22,3 +22,9 @@ diff live replay
 "$PROGRAM" < noisy > out
 [ "$(grep -c '^Type a glass and a push' out)" = 2 ]
 tail -n 1 out | grep -q '^Closing time'
+
+# Input that can't be read is an error, and doesn't count as quitting.
+status=0
+"$PROGRAM" < . > out 2> error || status=$?
+[ "$status" = 1 ]
+grep -q '^sundaes: ' error
