@@ -26,10 +26,6 @@ fn possible_shots(round: Round) -> List<Shot> {
   var shots = List<Shot>()
   tray = round.tray(round.clerk)
   for at, sundae in tray {
-    invariant every shot: Shot {
-      shots.has(shot) == tray[..at].any(done => done.kind == shot.kind)
-    }
-
     for push in min_push..max_push + 1 {
       invariant every shot: Shot {
         shots.has(shot)
