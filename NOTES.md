@@ -12,13 +12,16 @@
 5. A customer eats from the nearest glass, and tips that glass's owner.
 6. The computer's hand is exactly as unsteady as mine.
 7. The computer never knows its error beforehand.
+8. The computer weighs each shot across all of its possible errors.
+9. Without `--seed`, a contest's errors can't be learned from an earlier contest, or read from the wet patches.
+10. The clerk with more in tips wins.
 
 ## Other rules
 - Both clerks slide from the same end. The player opens the first round, and the computer the second.
-- Each round starts with an empty counter, two new wet patches and one glass of each kind for each clerk. Scoops that are left at its end earn nothing.
+- Each round starts with an empty counter, two new wet patches of 4 to 10 inches and one glass of each kind for each clerk. Scoops that are left at its end earn nothing.
 - A push is from 10 to 70, and carries any glass that many inches on a dry, empty counter. Weight only matters in collisions.
 - A push comes out up to 3 too hard or too soft, with the odds of the difference of two four-sided dice.
-- Two wet inches slow a glass as much as one dry inch.
+- Two wet inches slow a glass as much as one dry inch, whichever way it's moving.
 - Glasses part at three quarters of the speed at which they met, so a light one can bounce back.
 - A glass stops on a whole inch, so the printed board is all that there is to know.
 - A glass is lost if it stops short of 15 inches or goes past 64. An empty glass is cleared at once.

@@ -27,18 +27,35 @@ A sliding contest along a soda counter, played against the computer in a termina
 
 ## What's proved
 
+**The glasses**
 - Glasses on the counter never overlap or pass through each other, at any moment of a slide.
 - A collision never adds energy, even by rounding, and no slide goes on forever.
+- Water halves the drag on a glass, whichever way it's moving. Just how far glasses slide and are knocked is only tested.
+
+**The tips**
+- After each slide, every customer gets one turn to eat, in order. They eat just when a glass is in reach, and from the nearest. A tie goes to the glass that was slid first.
 - Each bite that's tipped for takes one scoop out of its glass, and no sundae gives more bites than it had scoops.
-- A customer whose turn it is to eat does so just when a glass is in reach, and no other glass is nearer than the one that they choose.
-- Every shot gets exactly one error, which is added to the push in full. The error doesn't depend on who is pushing, the shot or the score.
-- The computer chooses its shot before its error is drawn, and then takes that shot. The code that chooses is given only what both clerks can see.
+- A clerk's tips are those for the bites from that clerk's glasses, and none is lost or counted again between turns or rounds.
+- The winner is picked once the contest is over, as the clerk with more in tips, and equal tips are a draw. The words that announce it are only tested.
+
+**The hand**
+- Every shot gets exactly one error, which is added to the push in full. Neither that error nor a later one depends on who is pushing, the shot or the score.
+- Each error is one draw, at the odds of the difference of two four-sided dice. That takes the random number generator to be fair.
+- Without `--seed`, the seed is drawn at random from the system. With it, the seed is the one that you gave.
+
+**The computer**
+- Anywhere in the program, a shot that's taken for the computer is the one that it chose before the error was drawn, given only the round as both clerks can see it. Yours is the one that was read from what you typed.
+- Nothing can try a shot on the real hand and take it back: a run has one contest, which can't be copied.
+- The computer weighs all seven errors by their odds, and no shot that it could take weighs more than the one that it chooses. What a shot is worth with one given error is only tested.
 
 ## What's only tested
 
-- How far glasses slide and are knocked, and that wet patches run fast.
-- That every customer gets a turn, how ties are settled, adding up the tips and naming the winner.
-- How often each error comes up, and that the computer's shots are good ones.
+- How far glasses slide and are knocked. Two glasses are compared with a model of the laws of motion, and longer lines with a few examples.
+- Where the wet patches lie, that they're new in each round, and that neither they nor earlier errors give away a coming error. That last test looks for simple correlations: the generator isn't made to keep a secret from someone who sets out to recover the seed.
+- That a contest is two rounds of ten slides, and who opens each.
+- The computer's estimate of the tips that a shot will bring.
 - Reading commands, and everything that's printed.
 
-Arithmetic and indexes that the compiler couldn't prove safe are checked at run time.
+## What's checked at run time
+
+Arithmetic and indexes that the compiler couldn't prove safe are checked as the program runs, and so is that the computer still has a glass when its turn comes. The proofs about results don't rule out one of those checks stopping the program.
