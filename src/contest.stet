@@ -25,7 +25,10 @@ pub type Contest {
   }
 
 pub fn Contest.new(seed: Int) -> Contest {
-  // Each generator gets the whole seed, and a stream of it that no other has.
+  claim result.bites() == []
+
+  // Each generator gets the whole seed, and a stream of it that the other doesn't have.
+  claim random.stream.calls.size == 2
   claim before random.stream(from, index) { from == seed and not random.stream(_, index) called }
   claim before Hand.new(rng) { last random.stream returned rng }
 

@@ -44,6 +44,9 @@ pub fn slide(standing: [Standing], weight: Ounces, distance: Size, wet: [Patch])
     }
   }
 
+  // Every glass is slowed by the counter as it is, with all of its water.
+  claim before slow_down(_, _, water) { water == wet }
+
   var bodies =
     standing.map(glass => Body { weight: glass.weight, position: glass.position * inch, speed: 0 })
   bodies.push(Body { weight, position: 0, speed: (2 * dry_drag * distance * inch).isqrt() })
