@@ -40,7 +40,8 @@ A sliding contest along a soda counter, played against the computer in a termina
 
 **The hand**
 - Every shot gets exactly one error, which is added to the push in full. Neither that error nor a later one depends on who is pushing, the shot or the score.
-- Each error is one draw, at the odds of the difference of two four-sided dice. That takes the random number generator to be fair.
+- Each error is the next draw of the hand's generator, at the odds of the difference of two four-sided dice. That takes the generator to be fair.
+- Nothing else draws from a generator, but for laying out the wet patches. So no other code can skip an error, or draw it early from a copy.
 - Without `--seed`, the seed is drawn at random from the system. With it, the seed is the one that you gave.
 
 **The computer**

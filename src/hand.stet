@@ -13,7 +13,11 @@ claim every wobble: Wobble { wobbles.count(entry => entry == wobble) == 4 - wobb
 // A hand can't be copied, and so nor can a contest: a copy would give away the errors to come.
 pub unique type Hand { rng: random.Rng }
 
-pub fn Hand.new(rng: random.Rng) -> Hand { Hand { rng } }
+pub fn Hand.new(rng: random.Rng) -> Hand {
+  claim identical(result.rng, rng)
+
+  Hand { rng }
+}
 
 pub fn Hand.wobble(edit self) -> Wobble {
   // It's one draw, in which every entry has the same chance.
@@ -21,6 +25,10 @@ pub fn Hand.wobble(edit self) -> Wobble {
   claim any random.Rng.below(_, choices) returned drawn {
     choices == wobbles.size and result == wobbles[drawn]
   }
+
+  // It's the next draw of the hand's own generator, which then moves on.
+  claim before random.Rng.below(rng, _) { identical(rng, old @rng) }
+  claim every random.Rng.below(rng, _) returned _ { identical(@rng, rng) }
 
   wobbles[@rng.below(wobbles.size)]
 }

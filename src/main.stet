@@ -1,6 +1,7 @@
 // Plays one contest on standard input and output, a line at a time.
 import cli
 import io
+import random
 import ./command
 import ./computer
 import ./contest { Contest, openers }
@@ -12,6 +13,11 @@ import ./view
 
 // Nothing can draw an error except by taking a shot with it.
 claim never uses Hand.wobble except [Contest.take_turn]
+
+// Nor can it peek at an error or skip one, by making a generator or drawing from one itself.
+claim never uses random.Rng.next except [Hand.wobble, contest.spill]
+claim never uses random.new except [Contest.new]
+claim never uses random.stream except [Contest.new]
 
 // Nor can a shot be taken without an error. The computer's plans and `aim` only read the round.
 claim never uses Round.play except [Contest.take_turn, computer.choose, story.preview]
