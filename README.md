@@ -35,7 +35,7 @@ A sliding contest along a soda counter, played against the computer in a termina
 **The tips**
 - After each slide, every customer gets one turn to eat, in order. They eat just when a glass is in reach, and from the nearest. A tie goes to the glass that was slid first.
 - Each bite that's tipped for takes one scoop out of its glass, and no sundae gives more bites than it had scoops.
-- A clerk's tips are those for the bites from that clerk's glasses, and none is lost or counted again between turns or rounds.
+- A clerk's tips are those for the bites from that clerk's glasses, and a turn adds just its own bites to the score, whoever takes it. No other method of the contest can lose a tip or count it again, even between rounds.
 - The winner is picked once the contest is over, as the clerk with more in tips, and equal tips are a draw. The words that announce it are only tested.
 
 **The hand**

@@ -24,6 +24,9 @@ pub type Contest {
     bites_from(@earlier_bites, owner, kind) <= kind.scoops * (@round_number - 1)
   }
 
+  // Between turns and rounds, no tip is lost or counted again.
+  claim every method except [take_turn, take_computers_turn] { @bites() == (old self).bites() }
+
 pub fn Contest.new(seed: Int) -> Contest {
   claim result.bites() == []
 
@@ -87,6 +90,12 @@ pub fn Contest.take_computers_turn(edit self) -> Turn {
   claim before Contest.take_turn(_, shot) { last computer.choose returned shot }
   claim Hand.wobble.calls.size == 1 and Contest.take_turn.calls.size == 1
 
+  // It's an ordinary turn, with nothing changed before or after it, and it's told as it happened.
+  claim before Contest.take_turn(contest, _) { identical(contest, old self) }
+  claim every Contest.take_turn(contest, _) returned turn {
+    identical(self, contest) and result == turn
+  }
+
   @take_turn(computer.choose(@round))
 }
 
@@ -94,9 +103,6 @@ pub fn Contest.is_over(self) -> Bool { @round.is_over() and @round_number == ope
 
 pub fn Contest.start_next_round(edit self) {
   require @round.is_over() and not @is_over()
-
-  // No tip is lost or counted again.
-  claim @bites() == (old self).bites()
 
   // The hand carries on, so that the first round's errors don't come again.
   claim identical(@hand, old @hand)
