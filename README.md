@@ -30,6 +30,7 @@ A sliding contest along a soda counter, played against the computer in a termina
 **The glasses**
 - Glasses on the counter never overlap or pass through each other, at any moment of a slide.
 - A collision never adds energy, even by rounding, and no slide goes on forever.
+- A collision passes motion on, wherever it is in the line. Apart from rounding, momentum is kept, and the glasses part at three quarters of the speed at which they met.
 - Water halves the drag on a glass, whichever way it's moving. Just how far glasses slide and are knocked is only tested.
 
 **The tips**

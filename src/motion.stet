@@ -2,7 +2,7 @@
 //
 // Positions are those of a glass's middle, measured from the fountain. Every list of glasses is in
 // the order that they were slid, so the farthest comes first.
-import ./collision { Ounces, collide, energy }
+import ./collision { Ounces, collide, energy, passes_motion_on }
 
 // These are in inches.
 pub const counter_length = 64
@@ -83,7 +83,17 @@ fn tick(edit bodies: [Body], wet: [Patch]) {
     total_energy(bodies) < total_energy(old bodies)
   }
 
+  // In one tick, no glass is slowed or moved twice, or moved without being slowed.
+  claim before slow_down(_, slowed, _) { not slow_down(at: slowed) called }
+  claim before advance(_, moved) {
+    slow_down(at: moved) called and not advance(at: moved) called
+  }
+
   for at in 0..bodies.size {
+    invariant every later in at..bodies.size {
+      not slow_down(at: later) called and not advance(at: later) called
+    }
+
     invariant total_energy(bodies) < total_energy(old bodies)
       or (bodies == old bodies and every done in 0..at { bodies[done].speed == 0 })
 
@@ -130,6 +140,16 @@ fn advance(edit bodies: [Body], at: Size) {
       and line[behind].position + glass_width * inch == line[ahead].position
   }
 
+  // There's one knock at most, and it alone decides the new speeds.
+  claim knock.calls.size <= 1
+  claim before knock(line, _, _) {
+    every other, body in old bodies {
+      line[other] == if other == at { Body { ..body, position: line[at].position } } else { body }
+    }
+  }
+
+  claim every knock(line, _, _) returned _ { bodies == line }
+
   target = bodies[at].position + bodies[at].speed
   width = glass_width * inch
   if at > 0 and not bodies[at - 1].has_fallen() and target + width > bodies[at - 1].position {
@@ -153,6 +173,23 @@ fn knock(edit bodies: [Body], behind: Size, ahead: Size) {
   claim bodies[behind].speed <= bodies[ahead].speed
   claim every at in 0..bodies.size {
     at == behind or at == ahead or bodies[at] == (old bodies)[at]
+  }
+
+  // Wherever they are in the line, two that were closing collide by their own weights and speeds.
+  spec a = (old bodies)[behind]
+  spec b = (old bodies)[ahead]
+  claim every at in 0..bodies.size { bodies[at].weight == (old bodies)[at].weight }
+  claim if a.speed > b.speed {
+    passes_motion_on(
+      a.weight,
+      a.speed,
+      bodies[behind].speed,
+      b.weight,
+      b.speed,
+      bodies[ahead].speed,
+    )
+  } else {
+    bodies == old bodies
   }
 
   (back, front) = (bodies[behind], bodies[ahead])
