@@ -29,13 +29,14 @@ A sliding contest along a soda counter, played against the computer in a termina
 
 **The glasses**
 - Glasses on the counter never overlap or pass through each other, at any moment of a slide.
+- A glass is kept just when it stops between the line and the end, and stays where it stopped.
 - A collision never adds energy, even by rounding, and no slide goes on forever.
 - A collision passes motion on, wherever it is in the line. Apart from rounding, momentum is kept, and the glasses part at three quarters of the speed at which they met.
 - Water halves the drag on a glass, whichever way it's moving. Just how far glasses slide and are knocked is only tested.
 
 **The tips**
 - After each slide, every customer gets one turn to eat, in order. They eat just when a glass is in reach, and from the nearest. A tie goes to the glass that was slid first.
-- Each bite that's tipped for takes one scoop out of its glass, and no sundae gives more bites than it had scoops.
+- Each bite is tipped for by the customer who took it. Each takes one scoop out of its glass, and no sundae gives more bites than it had scoops.
 - A clerk's tips are those for the bites from that clerk's glasses, and a turn adds just its own bites to the score, whoever takes it. No other method of the contest can lose a tip or count it again, even between rounds.
 - The winner is picked once the contest is over, as the clerk with more in tips, and equal tips are a draw. The words that announce it are only tested.
 
@@ -46,7 +47,7 @@ A sliding contest along a soda counter, played against the computer in a termina
 - Without `--seed`, the seed is drawn at random from the system. With it, the seed is the one that you gave.
 
 **The computer**
-- Anywhere in the program, a shot that's taken for the computer is the one that it chose before the error was drawn, given only the round as both clerks can see it. Yours is the one that was read from what you typed.
+- Anywhere in the program, a shot that's taken for the computer is the one that it chose before the error was drawn, given only the round as both clerks can see it. Yours is the one that was read from the whole of a line that you typed.
 - Nothing can try a shot on the real hand and take it back: a run has one contest, which can't be copied.
 - The computer weighs all seven errors by their odds, and no shot that it could take weighs more than the one that it chooses. What a shot is worth with one given error is only tested.
 

@@ -32,6 +32,12 @@ pub spec fn scoops_in(glasses: [Glass], owner: Clerk, kind: Kind) -> Int {
   glasses.sum(glass => glass.sundae.scoops_of(owner, kind))
 }
 
+spec fn left_standing(moves: [Move]) -> [Glass] {
+  moves
+    .filter(move => foul_line <= move.to <= counter_length)
+    .map(move => Glass { sundae: move.sundae, position: move.to })
+}
+
 // Returns a move for every glass, even one that stayed still. The new glass's is the last.
 pub fn Counter.slide(edit self, sundae: Sundae, distance: Size) -> List<Move> {
   claim result.map(move => move.sundae) == (old @glasses).map(glass => glass.sundae) + [sundae]
@@ -39,11 +45,14 @@ pub fn Counter.slide(edit self, sundae: Sundae, distance: Size) -> List<Move> {
   // No glass gets past one that was ahead of it, unless that one has fallen off.
   claim every behind in 0..result.size {
     every ahead in 0..behind {
-      result[ahead].fate() == :fell or result[behind].to + glass_width <= result[ahead].to
+      result[ahead].to > counter_length or result[behind].to + glass_width <= result[ahead].to
     }
   }
 
-  claim @glasses == result.filter(move => move.fate() == :stands).map(move => move.glass())
+  // A glass stays just when it stops between the line and the end, and it stays where it stopped.
+  claim @glasses == left_standing(result)
+  claim result.map(move => move.from) == (old @glasses).map(glass => glass.position) + [0]
+
   claim every owner: Clerk, kind: Kind {
     scoops_in(@glasses, owner, kind)
       <= scoops_in(old @glasses, owner, kind) + sundae.scoops_of(owner, kind)
@@ -72,10 +81,11 @@ pub fn Counter.slide(edit self, sundae: Sundae, distance: Size) -> List<Move> {
   for at, start in starts {
     invariant moves.size == at
     invariant every done in 0..at {
-      moves[done].sundae == starts[done].sundae and moves[done].to == stops[done]
+      moves[done]
+        == Move { sundae: starts[done].sundae, from: starts[done].position, to: stops[done] }
     }
 
-    invariant kept == moves.filter(move => move.fate() == :stands).map(move => move.glass())
+    invariant kept == left_standing(moves)
     invariant every owner: Clerk, kind: Kind {
       scoops_in(kept, owner, kind) <= scoops_in(starts[..at], owner, kind)
     }

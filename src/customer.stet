@@ -82,10 +82,19 @@ pub fn serve(edit counter: Counter) -> List<Bite> {
   claim before Customer.eat(customer, _) { Int(customer) == Customer.eat.calls.size }
   claim every customer: Customer { result.count(bite => bite.customer == customer) <= 1 }
 
+  // Each bite is paid for by the customer who took it.
+  claim every Customer.eat(_, _) returned eaten {
+    if eaten is some(bite) { result.has(bite) }
+  }
+
   var bites = List<Bite>()
   for at, customer in Customer.all {
     invariant every other: Customer {
       bites.count(bite => bite.customer == other) <= if Int(other) < at { 1 } else { 0 }
+    }
+
+    invariant every Customer.eat(_, _) returned eaten {
+      if eaten is some(bite) { bites.has(bite) }
     }
 
     if customer.eat(edit counter) is some(bite) { bites.push(bite) }

@@ -44,6 +44,11 @@ claim before Contest.take_turn(contest, shot) {
   }
 }
 
+// A command is read from the whole of the latest line.
+claim before command.parse(text, _) {
+  last io.Reader.read_line returned some(line) and text == line.utf8_lossy()
+}
+
 // A winner is only named at closing time, and it's whoever leads then.
 claim before story.verdict(winner) {
   any Contest.leader(contest) returned leader { leader == winner and contest.is_over() }
