@@ -23,7 +23,7 @@
 - A push comes out up to 3 too hard or too soft, with the odds of the difference of two four-sided dice.
 - Two wet inches slow a glass as much as one dry inch, whichever way it's moving.
 - Glasses part at three quarters of the speed at which they met, so a light one can bounce back.
-- A glass stops on a whole inch, so the printed board is all that there is to know.
+- A glass stops on a whole inch, so the printed board is all that there is to know. A lone glass that gets just halfway to the next inch, as it often does after water, is put back.
 - A glass is lost if it stops short of 15 inches or goes past 64. An empty glass is cleared at once.
 - After every slide, each customer eats one scoop from the nearest glass within 5 inches. They go in order from the fountain, and a tie goes to the glass that was slid first.
 - The computer picks the shot with the best average lead in tips, looking up to two more servings ahead. It doesn't foresee the player's reply.

@@ -53,7 +53,8 @@ A sliding contest along a soda counter, played against the computer in a termina
 
 ## What's only tested
 
-- How far glasses slide and are knocked. Two glasses are compared with a model of the laws of motion, and longer lines with a few examples.
+- How far glasses slide and are knocked. One glass is compared with a count of the inches, two with a model of the laws of motion, and longer lines with a few examples.
+- That a lone glass is never knocked less far for being lighter, or for being hit harder.
 - Where the wet patches lie, that they're new in each round, and that neither they nor earlier errors give away a coming error. That last test looks for simple correlations: the generator isn't made to keep a secret from someone who sets out to recover the seed.
 - That a contest is two rounds of ten slides, and who opens each.
 - The computer's estimate of the tips that a shot will bring.

@@ -116,3 +116,40 @@ test "a hard knock onto water, which magnifies a tick's error the most" {
     Patch { first: 19, last: 22 },
   ])
 }
+
+// The wet patches that four drawn marks stand for. They're apart, and 4 to 10 inches long.
+fn patches(marks: [Mark; 4]) -> List<Patch> {
+  (near, far) = (16 + marks[0] % 14, 40 + marks[1] % 15)
+  [
+    Patch { first: near, last: near + 3 + marks[2] % 7 },
+    Patch { first: far, last: far + 3 + marks[3] % 7 },
+  ]
+}
+
+test "a lone glass stops just where counting the inches puts it" (marks: [Mark; 4]) {
+  wet = patches(marks)
+  for push in 7..=73 {
+    // A glass that only gets halfway to the next mark is put back on the one that it had passed.
+    var left = F64(push), mark = 0
+    while mark <= counter_length and left > range_per_inch(wet, mark) / 2.0 {
+      left -= (range_per_inch(wet, mark) + range_per_inch(wet, mark + 1)) / 2.0
+      mark += 1
+    }
+
+    expect slide([], 10, push, wet) == [mark]
+  }
+}
+
+test "a glass is never knocked less far for being a scoop lighter, or for a harder push" (
+  marks: [Mark; 4],
+  target: Mark,
+  front: Weight,
+  back: Weight,
+) {
+  wet = patches(marks)
+  for push in target - 12..73 {
+    stop = slide([glass_at(target, front + 3)], back, push, wet)[0]
+    expect slide([glass_at(target, front)], back, push, wet)[0] >= stop
+    expect slide([glass_at(target, front + 3)], back, push + 1, wet)[0] >= stop
+  }
+}
