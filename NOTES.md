@@ -1,8 +1,9 @@
 # Notes
 
 ## Open questions
-- Can a customer eat from the nearest glass however far off it is? Here they can't: each has a short reach. Otherwise the first glass would feed the whole row wherever it stopped.
+- Can a customer eat from the nearest glass however far off it is? Here they can't: each has a short reach. The spec sets no such limit, and against random pushes it leaves about half of the customers' turns without a bite. But without it the first glass would feed the whole row wherever it stopped.
 - The spec doesn't say when the contest ends. Here it lasts two rounds, so that each clerk goes first once.
+- How closely must a knock follow the laws of motion? Here glasses move in ticks, and about one shot in 10,000 on an occupied counter leaves a glass one to two inches from where exact motion would, which can decide whether it falls. That's the same for both clerks and for `aim`. Finer ticks would close the gap, but slow the computer in proportion, and change how some seeds play out.
 
 ## Rules that must always hold
 1. Glasses never pass through each other.

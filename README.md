@@ -47,7 +47,7 @@ A sliding contest along a soda counter, played against the computer in a termina
 - Without `--seed`, the seed is drawn at random from the system. With it, the seed is the one that you gave.
 
 **The computer**
-- Anywhere in the program, a shot that's taken for the computer is the one that it chose before the error was drawn, given only the round as both clerks can see it. Yours is the one that was read from the whole of a line that you typed.
+- Anywhere in the program, a shot that's taken for the computer is the one that it chose before the error was drawn, given only the round. That the round holds nothing hidden is left to whoever reads its fields. Your shot is the one that was read from the whole of a line that you typed.
 - Nothing can try a shot on the real hand and take it back: a run has one contest, which can't be copied.
 - The computer weighs all seven errors by their odds, and no shot that it could take weighs more than the one that it chooses. What a shot is worth with one given error is only tested.
 

@@ -63,7 +63,7 @@ fn brief(move: Move) -> Text {
   "{view.short_name(move.sundae)} {place}"
 }
 
-// Lists what a shot would do with each possible error, which is what the computer weighs too.
+// Lists what a shot would do in this turn, with each possible error.
 pub fn preview(round: Round, shot: Shot) -> Text {
   proved require round.can_slide(shot.kind)
 
