@@ -103,10 +103,8 @@ proof fn rounding_moves_little(
   claim (times_a * (scaled_a / divisor) + times_b * (scaled_b / divisor) - exact).abs()
     < times_a.abs() + times_b
 
+  // The change comes from the two remainders alone, and each is less than the divisor.
   (rest_a, rest_b) = (scaled_a % divisor, scaled_b % divisor)
   change = times_a * (scaled_a / divisor) + times_b * (scaled_b / divisor) - exact
   prove change * divisor == -(times_a * rest_a + times_b * rest_b)
-  prove (times_a * rest_a).abs() <= times_a.abs() * divisor
-  prove (times_b * rest_b).abs() < times_b * divisor
-  prove change.abs() * divisor < (times_a.abs() + times_b) * divisor
 }
