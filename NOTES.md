@@ -1,9 +1,7 @@
 # Notes
 
 ## Open questions
-- Can a customer eat from the nearest glass however far off it is? Here they can't: each has a short reach. The spec sets no such limit, and against random pushes it leaves about half of the customers' turns without a bite. But without it the first glass would feed the whole row wherever it stopped.
-- The spec doesn't say when the contest ends. Here it lasts two rounds, so that each clerk goes first once.
-- How closely must a knock follow the laws of motion? Here glasses move in ticks, and about one shot in 10,000 on an occupied counter leaves a glass one to two inches from where exact motion would, which can decide whether it falls. That's the same for both clerks and for `aim`. Finer ticks would close the gap, but slow the computer in proportion, and change how some seeds play out.
+None.
 
 ## Rules that must always hold
 1. Glasses never pass through each other.
@@ -12,21 +10,31 @@
 4. Each scoop is eaten and paid for at most once.
 5. A customer eats from the nearest glass, and tips that glass's owner.
 6. The computer's hand is exactly as unsteady as mine.
-7. The computer never knows its error beforehand.
-8. The computer weighs each shot across all of its possible errors.
+7. At every level, the computer knows no coming error, its own or mine.
+8. At every level, the computer weighs each shot across all of its possible errors.
 9. Without `--seed`, a contest's errors can't be learned from an earlier contest, or read from the wet patches.
 10. The clerk with more in tips wins.
+11. A level changes only which shots the computer chooses. The same seed gives the same water and the same errors, in the same order, at every level.
+12. Once a glass has been slid, the level never changes.
 
 ## Other rules
-- Both clerks slide from the same end. The player opens the first round, and the computer the second.
+- Both clerks slide from the same end. A contest is two rounds. The player opens the first, and the computer the second.
 - Each round starts with an empty counter, two new wet patches of 4 to 10 inches and one glass of each kind for each clerk. Scoops that are left at its end earn nothing.
 - A push is from 10 to 70, and carries any glass that many inches on a dry, empty counter. Weight only matters in collisions.
 - A push comes out up to 3 too hard or too soft, with the odds of the difference of two four-sided dice.
 - Two wet inches slow a glass as much as one dry inch, whichever way it's moving.
 - Glasses part at three quarters of the speed at which they met, so a light one can bounce back.
+- Glasses move in ticks, so a rare knock leaves one an inch or two from where exact motion would.
 - A glass stops on a whole inch, so the printed board is all that there is to know. A lone glass that gets just halfway to the next inch, as it often does after water, is put back.
 - A glass is lost if it stops short of 15 inches or goes past 64. An empty glass is cleared at once.
 - After every slide, each customer eats one scoop from the nearest glass within 5 inches. They go in order from the fountain, and a tie goes to the glass that was slid first.
-- The computer picks the shot with the best average lead in tips, looking up to two more servings ahead. It doesn't foresee the player's reply.
+- Normal, the default level, picks the shot with the best average lead in tips, looking up to two more servings ahead. It doesn't foresee the player's reply.
+- Easy picks the shot that normal would if the counter were bare, with the same water and trays.
+- Hard takes its lead from the one serving after its slide, less the best average lead that the player could then get from the one serving after theirs, and picks the shot for which that's best on average. The supposed reply may be any shot, and is chosen knowing hard's error but not its own. A round's last slide has no reply.
+- Hard leaves out any shot that, coming out just right, would lose its own glass and leave every other on the inch where it stood. If that ever left it no shot, it would take the best of them, since it has to slide.
+- Among equal shots, every level takes the glass that's first on its tray, and then the softest push.
+- `--level` takes just a level's whole name, in small letters. At the prompt, capitals and any start of the name will do, but `level` is typed in full.
+- The contest's first slide fixes the level, even if that glass is lost. From then on, naming any level is refused, even the one in force. A word that starts no level's name always gets the list of levels.
+- After the verdict, a win suggests the next level up, and a loss the next level down, if there is one. A draw or quitting suggests nothing.
 - Equal tips are a draw.
-- A mistyped line, `aim`, `look` and `help` cost no turn. The end of the input counts as `quit`.
+- A mistyped line, `aim`, `look`, `level` and `help` cost no turn. The end of the input counts as `quit`.
