@@ -1,14 +1,24 @@
 // How the computer chooses a shot.
 import ./customer { serve, tips }
 import ./hand { Wobble, wobbles }
+import ./level { Level }
 import ./round { Round, Shot, max_push, min_push }
 
 // How many more servings the computer expects a glass to get before it's knocked away.
 const servings_ahead = 2
 
-// Returns the shot that does best on average over the hand's possible errors. It's given no
-// Hand and may use no port, so it has no way to learn which error is coming.
-pub fn choose(round: Round) -> Shot uses nothing {
+// It's given no Hand and may use no port, so it has no way to learn which errors are coming.
+pub fn choose(round: Round, level: Level) -> Shot uses nothing {
+  claim round.can_slide(result.kind)
+
+  match level {
+    :easy => best_shot(round.with_bare_counter())
+    :normal => best_shot(round)
+  }
+}
+
+// Returns the shot that does best on average over the hand's possible errors, if there's no reply.
+fn best_shot(round: Round) -> Shot {
   claim round.can_slide(result.kind)
 
   // No glass on the tray would do better with any push.

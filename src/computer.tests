@@ -3,17 +3,18 @@ import ./round { Push }
 
 test "it aims for the middle of the best gap, where an inch's error does no harm" {
   // With a steady hand, 51, 52 and 53 would all feed both Dot and Earl.
-  expect choose(Round(:computer, [])) == Shot { kind: :boat, push: 52 }
+  expect choose(Round(:computer, []), :normal) == Shot { kind: :boat, push: 52 }
 }
 
 test "it allows for a wet patch" {
-  expect choose(Round(:computer, [Patch { first: 21, last: 28 }])) == Shot { kind: :boat, push: 48 }
+  expect choose(Round(:computer, [Patch { first: 21, last: 28 }]), :normal)
+    == Shot { kind: :boat, push: 48 }
 }
 
 test "it passes up the best spot if an error there would cost too much" {
   // The gap at 52 is wet, which doubles every error. The gap at 44 pays less, but is dry.
   round = Round(:computer, [Patch { first: 48, last: 58 }])
-  chosen = choose(round)
+  chosen = choose(round, :normal)
   expect chosen == Shot { kind: :boat, push: 44 }
   expect lead_after(round, Shot { kind: :boat, push: 50 }, 0) > lead_after(round, chosen, 0)
 }
@@ -21,7 +22,7 @@ test "it passes up the best spot if an error there would cost too much" {
 test "it knocks a well-placed rival off the counter" {
   var round = Round(:player, [])
   _ = round.play(Shot { kind: :boat, push: 52 }, 0)
-  expect round.play(choose(round), 0).moves.map(move => move.fate()) == [:fell, :stands]
+  expect round.play(choose(round, :normal), 0).moves.map(move => move.fate()) == [:fell, :stands]
 }
 
 test "it counts on two more servings, but on none after the round's end" {
@@ -63,7 +64,7 @@ test "at every turn of a round, no shot is worth more than its choice" {
   var round = Round(:player, [Patch { first: 22, last: 27 }, Patch { first: 47, last: 55 }])
   for push in pushes {
     tray = round.tray(round.clerk)
-    best = worth(round, choose(round))
+    best = worth(round, choose(round, :normal))
     for sundae in tray {
       for other in 10..=70 {
         expect worth(round, Shot { kind: sundae.kind, push: other }) <= best
@@ -71,5 +72,26 @@ test "at every turn of a round, no shot is worth more than its choice" {
     }
 
     _ = round.play(Shot { kind: tray[push % tray.size].kind, push }, 0)
+  }
+}
+
+test "easy overlooks a glass that's in its way, and hits it all the same" {
+  var round = Round(:player, [Patch { first: 21, last: 28 }])
+  _ = round.play(Shot { kind: :mug, push: 36 }, 0)
+  shot = choose(round, :easy)
+  expect shot == Shot { kind: :boat, push: 48 } and shot != choose(round, :normal)
+  expect round.play(shot, 0).moves[0].to > 40
+}
+
+test "at every turn, easy plays as normal would if all the earlier glasses had been lost" {
+  wet = [Patch { first: 22, last: 27 }, Patch { first: 47, last: 55 }]
+  pushes: [Push; 10] = [52, 44, 28, 60, 36, 70, 45, 21, 57, 33]
+  var round = Round(:player, wet), bare = Round(:player, wet)
+  for push in pushes {
+    expect choose(round, :easy) == choose(bare, :normal)
+    tray = round.tray(round.clerk)
+    kind = tray[push % tray.size].kind
+    _ = round.play(Shot { kind, push }, 0)
+    _ = bare.play(Shot { kind, push: 10 }, 0)
   }
 }

@@ -4,6 +4,7 @@ import ./computer
 import ./counter { foul_line }
 import ./customer { Bite, bites_from, earned, tips }
 import ./hand { Hand }
+import ./level { Level }
 import ./motion { Patch, counter_length }
 import ./round { Round, Shot, Turn }
 import ./sundae { Clerk, Kind }
@@ -14,6 +15,7 @@ pub const openers: List<Clerk> = [:player, :computer]
 pub type Contest {
   pub readonly round: Round,
   pub readonly round_number: Int,
+  pub readonly level: Level,
   earlier_bites: List<Bite>,
   hand: Hand,
   // This is apart from the hand's generator, so that the water says nothing about coming errors.
@@ -27,7 +29,7 @@ pub type Contest {
   // Between turns and rounds, no tip is lost or counted again.
   claim every method except [take_turn, take_computers_turn] { @bites() == (old self).bites() }
 
-pub fn Contest.new(seed: Int) -> Contest {
+pub fn Contest.new(seed: Int, level: Level) -> Contest {
   claim result.bites() == []
 
   // Each generator gets the whole seed, and a stream of it that the other doesn't have.
@@ -37,7 +39,8 @@ pub fn Contest.new(seed: Int) -> Contest {
 
   var spills = random.stream(seed, 0)
   round = Round(openers[0], spill(edit spills))
-  Contest { round, round_number: 1, earlier_bites: [], hand: Hand(random.stream(seed, 1)), spills }
+  hand = Hand(random.stream(seed, 1))
+  Contest { round, round_number: 1, level, earlier_bites: [], hand, spills }
 }
 
 // Wets one patch in each half of the counter beyond the line.
@@ -86,7 +89,7 @@ pub fn Contest.take_computers_turn(edit self) -> Turn {
   require @round.clerk == :computer
 
   // It chooses before the error is drawn, sticks to its choice, and gets no second try.
-  claim before computer.choose(_) { not Hand.wobble called }
+  claim before computer.choose(_, _) { not Hand.wobble called }
   claim before Contest.take_turn(_, shot) { last computer.choose returned shot }
   claim Hand.wobble.calls.size == 1 and Contest.take_turn.calls.size == 1
 
@@ -96,7 +99,7 @@ pub fn Contest.take_computers_turn(edit self) -> Turn {
     identical(self, contest) and result == turn
   }
 
-  @take_turn(computer.choose(@round))
+  @take_turn(computer.choose(@round, @level))
 }
 
 pub fn Contest.is_over(self) -> Bool { @round.is_over() and @round_number == openers.size }

@@ -19,7 +19,7 @@ fn play_out(edit contest: Contest, push: Push) -> List<Turn> {
 }
 
 test "each clerk opens a round, and the computer beats both dribbling and smashing" {
-  var contest = Contest(1)
+  var contest = Contest(1, :normal)
   turns = play_out(edit contest, each(28, 70))
   expect turns.size == 20
   expect (turns[0].clerk, turns[10].clerk) == (:player, :computer)
@@ -28,7 +28,8 @@ test "each clerk opens a round, and the computer beats both dribbling and smashi
 }
 
 test "the errors are the same whoever is pushing, and however hard" (seed: Int, a: Push, b: Push) {
-  var contest = Contest(seed), swapped = Contest { ..Contest(seed), round: Round(:computer, []) }
+  var contest = Contest(seed, :normal)
+  var swapped = Contest { ..Contest(seed, :normal), round: Round(:computer, []) }
   while not contest.round.is_over() {
     turn = contest.take_turn(plain_shot(contest.round, a))
     other = swapped.take_turn(plain_shot(swapped.round, b))
@@ -38,7 +39,7 @@ test "the errors are the same whoever is pushing, and however hard" (seed: Int, 
 
 test "the computer takes the same shot whichever error is coming" {
   turns = List.filled_by(12, seed => {
-    var contest = Contest { ..Contest(seed), round: Round(:computer, []) }
+    var contest = Contest { ..Contest(seed, :normal), round: Round(:computer, []) }
     contest.take_computers_turn()
   })
 
@@ -51,7 +52,8 @@ data Luck { waters: List<List<Patch>>, errors: List<Int> }
 
 // Every glass stops short, which is quick to play.
 fn luck_of(seed: Int) -> Luck {
-  var contest = Contest(seed), luck = Luck { waters: [contest.round.counter.wet], errors: [] }
+  var contest = Contest(seed, :normal)
+  var luck = Luck { waters: [contest.round.counter.wet], errors: [] }
   while not contest.is_over() {
     if contest.round.is_over() {
       contest.start_next_round()
@@ -121,4 +123,4 @@ test "each clerk gets each error as often as the dice would give it" {
   }
 }
 
-expect Contest(1).leader() is none
+expect Contest(1, :normal).leader() is none

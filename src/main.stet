@@ -7,6 +7,7 @@ import ./computer
 import ./contest { Contest, openers }
 import ./hand { Hand }
 import ./help
+import ./level { Level }
 import ./round { Round, Shot }
 import ./story
 import ./view
@@ -36,10 +37,10 @@ claim before Contest.new(seed) {
   }
 }
 
-// The player's shot is the one that was typed, and the computer's goes by the round alone.
+// The player's shot is the one that was typed. The computer's goes by the round and level alone.
 claim before Contest.take_turn(contest, shot) {
   match contest.round.clerk {
-    :computer => last computer.choose(seen) returned shot and seen == contest.round
+    :computer => last computer.choose(contest.round, contest.level) returned shot
     :player => last command.parse returned :slide(shot)
   }
 }
@@ -56,14 +57,15 @@ claim before story.verdict(winner) {
 
 // Slide sundaes down a soda counter, and earn more in tips than the computer does.
 data Options {
-  seed: Int?,  // repeat the same wet patches and the same errors of the hand
+  seed: Int?,              // repeat the same wet patches and the same errors of the hand
+  level: Level = :normal,  // how well the computer plays
 }
 
-Options is cli.Cli { seed as "--seed N" }
+Options is cli.Cli { seed as "--seed N", level as "--level" }
 
 fn main() -> u8 {
   options = cli.read<Options>("sundaes") catch e { return cli.report(e) }
-  var contest = Contest(options.seed else Random.below(Int.max_value()))
+  var contest = Contest(options.seed else Random.below(Int.max_value()), options.level)
   Console.print(help.introduction())
   play(edit contest) catch e { return io.report(1, "sundaes: {e}") }
   0

@@ -6,8 +6,8 @@ const one_round = "boat 48\nmug 60\nparfait 44\ntulip 36\ndish 27\n"
 
 fn with_game(scene: fn()) { scenarios.run(main, autostart: false, scene) }
 
-fn transcript(input: Str, seed: Int = 7) -> Text {
-  run = run_command("--seed {seed}", input: input)
+fn transcript(input: Str, seed: Int = 7, level: Level = :normal) -> Text {
+  run = run_command("--seed {seed} --level {level.name}", input: input)
   expect (run.exit_code, run.stderr) == (0, "")
   run.stdout
 }
@@ -36,10 +36,10 @@ fn typed_shot(line: Str, round: Round) -> Shot {
 
 // What a player would type in the contest with this seed, if they played as the computer does.
 fn expert_input(seed: Int) -> Text {
-  var contest = Contest(seed), input = ""
+  var contest = Contest(seed, :normal), input = ""
   while not contest.is_over() {
     if contest.round.is_over() { contest.start_next_round() }
-    turn = contest.take_turn(computer.choose(contest.round))
+    turn = contest.take_turn(computer.choose(contest.round, :normal))
     if turn.clerk == :player { input.add("{turn.shot.kind.name} {turn.shot.push}\n") }
   }
 
@@ -79,12 +79,12 @@ test "one cent decides the contest either way, and equal tips are a draw" with s
 
 test "the computer's shots are those that an onlooker would work out for it" with scenarios {
   with_game(() => {
-    seed = each(7, 8)
-    lines = lines_with(transcript(one_round, seed), "it comes out").first_items(10)
-    var round = copy Contest(seed).round
+    (seed, level) = (each(7, 8), each(Level.all))
+    lines = lines_with(transcript(one_round, seed, level), "it comes out").first_items(10)
+    var round = copy Contest(seed, level).round
     for at, line in lines {
       shot = match round.clerk {
-        :computer => computer.choose(round)
+        :computer => computer.choose(round, level)
         :player => typed_shot(one_round.lines()[at / 2], round)
       }
 
@@ -110,11 +110,11 @@ test "aim and look show the round as it stands, and each turn shows its own" wit
   with_game(() => {
     text = transcript("boat 48\naim mug 61\nlook\n")
     errors = lines_with(text, "it comes out").map(line => wobble_told(line))
-    var round = copy Contest(7).round
+    var round = copy Contest(7, :normal).round
     yours = story.tell(round.play(Shot { kind: :boat, push: 48 }, errors[0]))
     expect text.contains("\n{yours}\n\n{view.board(round)}\n{view.tips_line(round.bites)}\n")
 
-    its = story.tell(round.play(computer.choose(round), errors[1]))
+    its = story.tell(round.play(computer.choose(round, :normal), errors[1]))
     board = "{view.board(round)}\n{view.tips_line(round.bites)}\n"
     prompt = "\nYour slide? (GLASS PUSH, aim GLASS PUSH, look, help or quit)\n"
     preview = story.preview(round, Shot { kind: :mug, push: 61 })
@@ -144,5 +144,20 @@ test "another seed gives another counter, and a bad one is refused" with scenari
   with_game(() => {
     expect transcript("", seed: -1) != transcript("")
     expect run_command("--seed soon").exit_code == 2
+  })
+}
+
+test "the level is normal unless another is asked for" with scenarios {
+  with_game(() => {
+    plain = run_command("--seed 7", input: "boat 48\n").stdout
+    expect plain == transcript("boat 48\n", level: :normal)
+    expect plain != transcript("boat 48\n", level: :easy)
+  })
+}
+
+test "--level takes nothing but a level's whole name" with scenarios {
+  with_game(() => {
+    run = run_command("--level {each("expert", "e", "EASY", "1", "")}")
+    expect (run.exit_code, run.stdout) == (2, "") and run.stderr.contains("--level")
   })
 }

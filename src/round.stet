@@ -36,6 +36,9 @@ pub fn Round.new(first: Clerk, wet: [Patch]) -> Round {
   Round { counter: Counter(wet), waiting, bites: [], clerk: first }
 }
 
+// The round as it looks to someone who overlooks the glasses on the counter.
+pub fn Round.with_bare_counter(self) -> Round { Round { ..self, counter: Counter(@counter.wet) } }
+
 pub fn Round.is_over(self) -> Bool { @waiting.is_empty() }
 
 pub fn Round.tray(self, owner: Clerk) -> List<Sundae> {

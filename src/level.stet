@@ -1,0 +1,3 @@
+// How well the computer plays.
+
+pub type Level = easy | normal
