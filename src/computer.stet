@@ -1,5 +1,6 @@
 // How the computer chooses a shot.
 import ./customer { serve, tips }
+import ./foresight
 import ./hand { Wobble, wobbles }
 import ./level { Level }
 import ./round { Round, Shot, max_push, min_push }
@@ -14,6 +15,7 @@ pub fn choose(round: Round, level: Level) -> Shot uses nothing {
   match level {
     :easy => best_shot(round.with_bare_counter())
     :normal => best_shot(round)
+    :hard => foresight.best_shot(round)
   }
 }
 

@@ -1,8 +1,10 @@
 // The unsteady hand. It isn't told whose turn it is, so it can't favor either clerk.
 import random
 
+pub const max_wobble = 3
+
 // How much harder or softer than intended a push comes out.
-pub type Wobble = Int where -3 <= it <= 3
+pub type Wobble = Int where -max_wobble <= it <= max_wobble
 
 // Each entry is equally likely. Both the hand and the computer's plans go by this list.
 pub const wobbles: List<Wobble> = [-3, -2, -2, -1, -1, -1, 0, 0, 0, 0, 1, 1, 1, 2, 2, 3]

@@ -1,3 +1,3 @@
 // How well the computer plays.
 
-pub type Level = easy | normal
+pub type Level = easy | normal | hard

@@ -78,6 +78,7 @@ test "one cent decides the contest either way, and equal tips are a draw" with s
 }
 
 test "the computer's shots are those that an onlooker would work out for it" with scenarios {
+  set_time_limit(120s)
   with_game(() => {
     (seed, level) = (each(7, 8), each(Level.all))
     lines = lines_with(transcript(one_round, seed, level), "it comes out").first_items(10)

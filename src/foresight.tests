@@ -1,0 +1,98 @@
+import ./motion { Patch }
+import ./round { Turn }
+import ./sundae { Kind }
+
+const wet: List<Patch> = [Patch { first: 22, last: 27 }, Patch { first: 47, last: 55 }]
+
+fn round_after(pushes: [Push]) -> Round {
+  var round = Round(:player, wet)
+  for push in pushes {
+    tray = round.tray(round.clerk)
+    _ = round.play(Shot { kind: tray[push % tray.size].kind, push }, 0)
+  }
+
+  round
+}
+
+// What follows is a plain version of the rule. It plays every shot with every error on a copy of
+// the round, and shares no work between them.
+fn all_shots(round: Round) -> List<Shot> {
+  round.tray(round.clerk)
+    .flat_map(sundae => List.filled_by(61, at => Shot { kind: sundae.kind, push: 10 + at }))
+}
+
+fn lead_in(turn: Turn) -> Int {
+  turn.bites.sum(bite => if bite.sundae.owner == turn.clerk {
+    bite.customer.tip
+  } else {
+    -bite.customer.tip
+  })
+}
+
+// The average of a value after the shot, in sixteenths.
+fn average(round: Round, shot: Shot, value: fn(Turn, Round) -> Int) -> Int {
+  var total = 0
+  for wobble in -3..=3 {
+    var trial = copy round
+    turn = trial.play(shot, wobble)
+    total += (4 - wobble.abs()) * value(turn, trial)
+  }
+
+  total
+}
+
+fn plain_reply(round: Round) -> Int {
+  if round.is_over() { return 0 }
+  all_shots(round).map(shot => average(round, shot, (turn, _) => lead_in(turn))).max()
+    else panic("the rival has a glass")
+}
+
+fn plain_worth(round: Round, shot: Shot) -> Int {
+  average(round, shot, (turn, after) => 16 * lead_in(turn) - plain_reply(after))
+}
+
+fn is_wasted(take round: Round, shot: Shot) -> Bool {
+  round.play(shot, 0).moves.all(move => {
+    if move.from == 0 { move.to < 15 or move.to > 64 } else { move.to == move.from }
+  })
+}
+
+fn plain_best_shot(round: Round) -> Shot {
+  shots = all_shots(round).filter(shot => not is_wasted(round, shot))
+  worths = shots.map(shot => plain_worth(round, shot))
+  shots[
+    worths.find_where(worth => worths.all(other => other <= worth)) else panic("there's a shot")
+  ]
+}
+
+test "it takes the plain version's shot late in a round" {
+  set_time_limit(120s)
+  pushes: [Push; 9] =
+    each([52, 44, 28, 60, 36, 70, 45, 21, 57], [30, 34, 66, 49, 25, 40, 62, 53, 19])
+  round = round_after(pushes[..each(7, 8, 9)])
+  expect best_shot(round) == plain_best_shot(round)
+}
+
+test "on any round's last slide, only that serving counts" (pushes: [Push; 9]) {
+  round = round_after(pushes)
+  expect best_shot(round) == plain_best_shot(round)
+}
+
+test "a glass is thrown away if it's lost at either end without moving another" {
+  (dish, mug) = (Sundae.full(:computer, :dish), Sundae.full(:player, :mug))
+  var counter = Counter([])
+  expect throws_away(counter, dish, each(14, 65)) and not throws_away(counter, dish, each(15, 64))
+
+  // The dish bounces back over the line each time, but only a harder push shifts the mug.
+  _ = counter.slide(mug, 16)
+  expect throws_away(counter, dish, 15) and not throws_away(counter, dish, 20)
+}
+
+test "the best reply may be one that loses tips" {
+  // The mug by the line shields the boat from anything that a dish can do.
+  var counter = Counter([])
+  _ = counter.slide(Sundae.full(:computer, :boat), 52)
+  _ = counter.slide(Sundae.full(:computer, :mug), 16)
+  expect best_reply(counter, [Sundae.full(:player, :dish)]) == -9 * 16
+  expect best_reply(counter, []) == 0
+}
