@@ -1,15 +1,17 @@
 // Reads a line that the player typed.
+import ./level { Level }
 import ./round { Push, Round, Shot, max_push, min_push }
 import ./sundae { Kind }
 
-pub type Command = slide(Shot) | aim(Shot) | look | help | quit
-pub type Mistake = unknown | bad_push | already_slid(Kind)
+pub type Command = slide(Shot) | aim(Shot) | look | show_level | set_level(Level) | help | quit
+pub type Mistake = unknown | bad_push | already_slid(Kind) | bad_level
 
 pub fn Mistake.advice(self) -> Text {
   match self {
     :unknown => `Type a glass and a push, as in "tulip 44", or else "help".`
     :bad_push => "A push is a whole number from {min_push} to {max_push}."
     :already_slid(kind) => "You've already slid your {kind.name} in this round."
+    :bad_level => "The levels are easy, normal and hard."
   }
 }
 
@@ -21,6 +23,8 @@ pub fn parse(line: Str, round: Round) -> Command {
     ["help" | "h" | "?"] => :help
     ["look" | "l"] => :look
     ["quit" | "q"] => :quit
+    ["level"] => :show_level
+    ["level", name] => :set_level(parse_level(name))
     ["aim" | "a", glass, push] => :aim(parse_shot(glass, push, round))
     [glass, push] => :slide(parse_shot(glass, push, round))
     else => fail Mistake.unknown
@@ -34,4 +38,8 @@ fn parse_shot(glass: Str, digits: Str, round: Round) -> Shot {
   number = digits.to_int() else fail Mistake.bad_push
   push = Push.of(number) else fail Mistake.bad_push
   Shot { kind, push }
+}
+
+fn parse_level(name: Str) -> Level {
+  Level.all.first_where(level => level.name.starts_with(name)) else fail Mistake.bad_level
 }

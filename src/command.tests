@@ -17,6 +17,21 @@ test "a push has to be a whole number in range" {
   expect typed("mug {push}") fails :bad_push
 }
 
+expect typed(" Level ") == :show_level
+
+test "any start of a level's name is enough, even in capitals" {
+  level = each(Level.all)
+  for size in 1..=level.name.size {
+    line = "level {level.name[..size]}"
+    expect typed(line) == :set_level(level) and typed(line.upper_ascii()) == :set_level(level)
+  }
+}
+
+test "a level is named by one word, after the whole word level" {
+  for word in ["expert", "harder", "ard", "44"] { expect typed("level {word}") fails :bad_level }
+  for line in ["l hard", "lev hard", "leve", "level hard now"] { expect typed(line) fails :unknown }
+}
+
 test "anything else isn't understood" {
   expect typed(each("", "mug", "bowl 40", "mug 40 50", "aim 40", "é 40")) fails :unknown
 }

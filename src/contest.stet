@@ -16,6 +16,7 @@ pub type Contest {
   pub readonly round: Round,
   pub readonly round_number: Int,
   pub readonly level: Level,
+  pub readonly has_begun: Bool = false,  // Whether a glass has been slid, in any round.
   earlier_bites: List<Bite>,
   hand: Hand,
   // This is apart from the hand's generator, so that the water says nothing about coming errors.
@@ -55,6 +56,13 @@ fn patch_between(edit rng: random.Rng, low: Int, high: Int) -> Patch {
   Patch { first, last: first + length - 1 }
 }
 
+// Returns false if it's too late.
+pub fn Contest.set_level(edit self, level: Level) -> Bool {
+  if @has_begun { return false }
+  @level = level
+  true
+}
+
 // Both clerks' shots go through here, and the error is only drawn once the shot is fixed.
 pub fn Contest.take_turn(edit self, shot: Shot) -> Turn {
   proved require @round.can_slide(shot.kind)
@@ -66,6 +74,7 @@ pub fn Contest.take_turn(edit self, shot: Shot) -> Turn {
   // The tips that the turn tells of are added to the score, and no others.
   claim @bites() == (old self).bites() + result.bites
 
+  @has_begun = true
   @round.play(shot, @hand.wobble())
 }
 

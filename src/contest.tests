@@ -124,3 +124,19 @@ test "each clerk gets each error as often as the dice would give it" {
 }
 
 expect Contest(1, :normal).leader() is none
+
+test "the first slide fixes the level for good, even when the counter is empty again" {
+  var contest = Contest(1, :hard)
+  expect contest.set_level(:normal) and contest.set_level(:easy)
+  while not contest.is_over() {
+    if contest.round.is_over() {
+      contest.start_next_round()
+    } else {
+      _ = contest.take_turn(plain_shot(contest.round, 10))
+    }
+
+    for level in Level.all {
+      expect not contest.set_level(level) and contest.level == :easy
+    }
+  }
+}

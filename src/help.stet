@@ -1,11 +1,13 @@
 // The instructions for the player.
 import ./counter { foul_line }
 import ./customer { reach }
+import ./level { Level }
 import ./motion { counter_length }
 import ./round { max_push, min_push }
 import ./sundae { scoop_weight }
+import ./view
 
-pub fn introduction() -> Text {
+pub fn introduction(level: Level) -> Text {
   """
     SUNDAES DOWN THE COUNTER
 
@@ -15,6 +17,8 @@ pub fn introduction() -> Text {
 
       (4) your glass, with 4 scoops     [4] the computer's     ~ wet and fast
        O  a stool     . in one customer's reach     * in two customers' reach
+
+    {view.level_line(level)} ("level easy", "level normal" or "level hard" changes it)
     """
 }
 

@@ -66,7 +66,7 @@ Options is cli.Cli { seed as "--seed N", level as "--level" }
 fn main() -> u8 {
   options = cli.read<Options>("sundaes") catch e { return cli.report(e) }
   var contest = Contest(options.seed else Random.below(Int.max_value()), options.level)
-  Console.print(help.introduction())
+  Console.print(help.introduction(contest.level))
   play(edit contest) catch e { return io.report(1, "sundaes: {e}") }
   0
 }
@@ -85,7 +85,7 @@ fn play(edit contest: Contest) {
     turn = match contest.round.clerk {
       :computer => contest.take_computers_turn()
       :player => {
-        shot = ask_for_shot(edit input, contest) else {
+        shot = ask_for_shot(edit input, edit contest) else {
           Console.print("You hang up your apron.")
           return
         }
@@ -112,7 +112,7 @@ fn show(contest: Contest) {
 }
 
 // Returns none if the player quits, or the input ends.
-fn ask_for_shot(edit input: io.Reader, contest: Contest) -> Shot? {
+fn ask_for_shot(edit input: io.Reader, edit contest: Contest) -> Shot? {
   claim if succeeds and result is some(shot) { contest.round.can_slide(shot.kind) }
 
   loop {
@@ -127,6 +127,12 @@ fn ask_for_shot(edit input: io.Reader, contest: Contest) -> Shot? {
       :slide(shot) => return shot
       :aim(shot) => Console.print(story.preview(contest.round, shot))
       :look => show(contest)
+      :show_level => Console.print(view.level_line(contest.level))
+      :set_level(level) => if contest.set_level(level) {
+        Console.print(view.level_line(contest.level))
+      } else {
+        Console.print("The level is fixed once a glass has been slid.")
+      }
       :help => Console.print(help.rules())
       :quit => return none
     }

@@ -162,3 +162,41 @@ test "--level takes nothing but a level's whole name" with scenarios {
     expect (run.exit_code, run.stdout) == (2, "") and run.stderr.contains("--level")
   })
 }
+
+test "level shows the level at any time, and changes it only before the first slide"
+    with scenarios {
+  with_game(() => {
+    before = "level\nlevel expert\nLEVEL H\nlevel e\n"
+    after = "level hard\nlevel easy\nlevel 3\nlevel\n"
+    expect lines_with(transcript("{before}boat 36\n{after}"), "evel") == [
+      `Level: normal ("level easy", "level normal" or "level hard" changes it)`,
+      "Level: normal",
+      "The levels are easy, normal and hard.",
+      "Level: hard",
+      "Level: easy",
+      "The level is fixed once a glass has been slid.",
+      "The level is fixed once a glass has been slid.",
+      "The levels are easy, normal and hard.",
+      "Level: easy",
+    ]
+  })
+}
+
+test "a level that's typed overrides the option, and costs no turn or error" with scenarios {
+  with_game(() => {
+    typed = transcript("level\nlevel easy\n{one_round}level hard\n{one_round}", level: :hard)
+    expect lines_with(typed, "it comes out")
+      == lines_with(transcript(one_round.repeat(2), level: :easy), "it comes out")
+  })
+}
+
+test "every level gets the same water and errors, but takes its own shots" with scenarios {
+  set_time_limit(120s)
+  with_game(() => {
+    texts = Level.all.map(level => transcript(one_round.repeat(2), level: level))
+    waters = texts.map(text => lines_with(text, "Wet:"))
+    errors = texts.map(text => lines_with(text, "it comes out").map(line => wobble_told(line)))
+    shots = texts.map(text => lines_with(text, "The computer pushes"))
+    expect (Set.of(waters).size, Set.of(errors).size, Set.of(shots).size) == (1, 1, 3)
+  })
+}

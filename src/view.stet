@@ -1,6 +1,7 @@
 // Draws the counter and the tips, with one column for each inch.
 import ./counter { Counter, foul_line }
 import ./customer { Bite, Customer, tips }
+import ./level { Level }
 import ./motion { counter_length, is_wet }
 import ./round { Round }
 import ./sundae { Clerk, Sundae }
@@ -87,3 +88,5 @@ pub fn board(round: Round) -> Text {
 pub fn tips_line(bites: [Bite]) -> Text {
   "Tips:     you {tips(bites, :player)}c, the computer {tips(bites, :computer)}c"
 }
+
+pub fn level_line(level: Level) -> Text { "Level: {level.name}" }
