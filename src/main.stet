@@ -98,7 +98,9 @@ fn play(edit contest: Contest) {
     show(contest)
   }
 
-  Console.print("\n{story.verdict(contest.leader())}")
+  winner = contest.leader()
+  Console.print("\n{story.verdict(winner)}")
+  if story.suggestion(winner, contest.level) is some(line) { Console.print(line) }
 }
 
 fn announce_round(contest: Contest) {

@@ -3,6 +3,8 @@ import server/scenarios { run_command }
 import ./hand { Wobble }
 
 const one_round = "boat 48\nmug 60\nparfait 44\ntulip 36\ndish 27\n"
+const try_easy = "For a gentler contest, try --level easy."
+const try_hard = "For a tougher contest, try --level hard."
 
 fn with_game(scene: fn()) { scenarios.run(main, autostart: false, scene) }
 
@@ -55,16 +57,17 @@ test "every turn prints the counter and the tips, which add up" with scenarios {
 
     (yours, its) = (tips_told(text, " your "), tips_told(text, " the computer's "))
     expect totals[21] == "Tips:     you {yours}c, the computer {its}c"
-    expect 0 < yours < its and text.ends_with("The computer wins, and you wash the glasses.\n")
+    expect 0 < yours < its
+      and text.ends_with("The computer wins, and you wash the glasses.\n{try_easy}\n")
   })
 }
 
 test "one cent decides the contest either way, and equal tips are a draw" with scenarios {
   // In each of these, one of the two rounds alone would give another verdict.
   (seed, lead, verdict) = each(
-    (13, 1, "Closing time. Your tip jar is fuller: you win!"),
+    (13, 1, "Closing time. Your tip jar is fuller: you win!\n{try_hard}"),
     (8, 0, "Closing time. It's a draw, so you split a banana split."),
-    (19, -1, "Closing time. The computer wins, and you wash the glasses."),
+    (19, -1, "Closing time. The computer wins, and you wash the glasses.\n{try_easy}"),
   )
 
   with_game(() => {

@@ -2,6 +2,7 @@
 import ./counter { Move }
 import ./customer { Bite, tips }
 import ./hand { Wobble, wobbles }
+import ./level { Level }
 import ./round { Round, Shot, Turn }
 import ./sundae { Clerk, Sundae }
 import ./view { possessive }
@@ -87,4 +88,12 @@ pub table verdict(winner: Clerk?) -> Str {
   some(:player)   => "Closing time. Your tip jar is fuller: you win!"
   some(:computer) => "Closing time. The computer wins, and you wash the glasses."
   none            => "Closing time. It's a draw, so you split a banana split."
+}
+
+// Returns none after a draw, or if no level would suit the player better.
+pub fn suggestion(winner: Clerk?, level: Level) -> Text? {
+  match try winner {
+    :player => "For a tougher contest, try --level {(try level.tougher()).name}."
+    :computer => "For a gentler contest, try --level {(try level.gentler()).name}."
+  }
 }

@@ -54,3 +54,13 @@ test "a preview counts the water, the other glasses and only this turn's tips" {
         53    1/16   0c   3c  dish(2) short, mug[2] to 30
     """
 }
+
+test "a win suggests the next level up, and a loss the next level down, if there is one" {
+  expect suggestion(:player, :easy) == "For a tougher contest, try --level normal."
+  expect suggestion(:player, :normal) == "For a tougher contest, try --level hard."
+  expect suggestion(:player, :hard) is none
+  expect suggestion(:computer, :easy) is none
+  expect suggestion(:computer, :normal) == "For a gentler contest, try --level easy."
+  expect suggestion(:computer, :hard) == "For a gentler contest, try --level normal."
+  for level in Level.all { expect suggestion(none, level) is none }
+}
