@@ -14,16 +14,29 @@ A sliding contest along a soda counter, played against the computer in a termina
 ## Playing
 
     stet build
-    tmp/main             # a new contest
-    tmp/main --seed 7    # the same wet patches and errors each time
+    tmp/main                # a new contest
+    tmp/main --seed 7       # the same wet patches and errors each time
+    tmp/main --level hard   # a tougher opponent
 
 | Type | To |
 |-|-|
 | `tulip 44` or `t 44` | slide your tulip about 44 inches. You also have a dish, a mug, a parfait and a boat |
 | `aim mug 60` | see what that shot would do with each error of the hand |
 | `look` | see the counter again |
+| `level` | see which level is in force |
+| `level hard` or `level h` | change the level, before the contest's first slide |
 | `help` | read the full rules |
 | `quit` | leave |
+
+## Levels
+
+| Level | The computer |
+|-|-|
+| `easy` | overlooks the glasses on the counter, though its own still hits them |
+| `normal`, the default | allows for those glasses and the next few servings, but never sees your reply coming |
+| `hard` | foresees your best reply to each way that its shot could come out, and never throws a glass away on purpose |
+
+A level only changes which shots the computer chooses. Its hand is always as unsteady as yours, and a seed gives the same water and errors at every level.
 
 ## What's proved
 

@@ -24,10 +24,12 @@ pub fn introduction(level: Level) -> Text {
 
 pub fn rules() -> Text {
   """
-    Commands, in which a first letter will do for any word:
+    Commands, in which a first letter will do for any word but "level":
       tulip 44       Slide a glass from your tray, with a push from {min_push} to {max_push}.
       aim tulip 44   See what that would do with each error. It costs no turn.
       look           Show the counter again.
+      level          Show how well the computer is playing.
+      level hard     Change that to easy, normal or hard, before the first slide.
       quit           Leave.
 
     A push of 44 carries any glass 44 inches on a dry, empty counter. Two wet
@@ -45,5 +47,10 @@ pub fn rules() -> Text {
 
     A round ends when both trays are empty, and uneaten scoops earn nothing.
     Whoever has more in tips after two rounds wins.
+
+    At the easy level, the computer overlooks the glasses on the counter. At
+    normal it allows for them, but never sees your reply coming. At hard it
+    foresees your best reply, and never throws a glass away on purpose. Its hand
+    is as unsteady as yours at every level.
     """
 }

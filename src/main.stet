@@ -57,8 +57,10 @@ claim before story.verdict(winner) {
 
 // Slide sundaes down a soda counter, and earn more in tips than the computer does.
 data Options {
-  seed: Int?,              // repeat the same wet patches and the same errors of the hand
-  level: Level = :normal,  // how well the computer plays
+  seed: Int?,  // repeat the same wet patches and the same errors of the hand
+  // your opponent: easy overlooks the glasses on the counter, normal allows for them, and hard
+  // foresees your reply
+  level: Level = :normal,
 }
 
 Options is cli.Cli { seed as "--seed N", level as "--level" }

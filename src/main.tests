@@ -203,3 +203,13 @@ test "every level gets the same water and errors, but takes its own shots" with 
     expect (Set.of(waters).size, Set.of(errors).size, Set.of(shots).size) == (1, 1, 3)
   })
 }
+
+test "help and --help explain the levels" with scenarios {
+  with_game(() => {
+    for text in [help.rules(), run_command("--help").stdout] {
+      for word in ["easy", "overlooks", "normal", "allows", "hard", "foresees"] {
+        expect text.contains(word)
+      }
+    }
+  })
+}
