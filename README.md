@@ -60,9 +60,17 @@ A level only changes which shots the computer chooses. Its hand is always as uns
 - Without `--seed`, the seed is drawn at random from the system. With it, the seed is the one that you gave.
 
 **The computer**
-- Anywhere in the program, a shot that's taken for the computer is the one that it chose before the error was drawn, given only the round. That the round holds nothing hidden is left to whoever reads its fields. Your shot is the one that was read from the whole of a line that you typed.
+- Anywhere in the program, a shot that's taken for the computer is the one that it chose before the error was drawn, given only the round and the level. That the round holds nothing hidden is left to whoever reads its fields. Your shot is the one that was read from the whole of a line that you typed.
 - Nothing can try a shot on the real hand and take it back: a run has one contest, which can't be copied.
-- The computer weighs all seven errors by their odds, and no shot that it could take weighs more than the one that it chooses. What a shot is worth with one given error is only tested.
+- At every level, the computer weighs all seven errors by their odds. What a shot is worth with one given error is only tested.
+- At normal, no shot that it could take weighs more than the one that it chooses. The same goes for easy, on a bare counter with the same water and trays.
+- Hard takes the best of the shots that don't throw its glass away, if there's any such shot. Telling which those are is only tested.
+- The best reply to a given counter is one shot for all seven errors, and no glass on the tray would do better with any push.
+
+**The levels**
+- A seed gives the same water and the same errors at every level.
+- The level is the one in the options, or one that you typed. Changing it changes nothing else in the contest.
+- Any slide fixes the level: after it, no method of the contest can change the level, even between rounds.
 
 ## What's only tested
 
@@ -70,7 +78,8 @@ A level only changes which shots the computer chooses. Its hand is always as uns
 - That a lone glass is never knocked less far for being lighter, or for being hit harder.
 - Where the wet patches lie, that they're new in each round, and that neither they nor earlier errors give away a coming error. That last test looks for simple correlations: the generator isn't made to keep a secret from someone who sets out to recover the seed.
 - That a contest is two rounds of ten slides, and who opens each.
-- The computer's estimate of the tips that a shot will bring.
+- The computer's estimate of the tips that a shot will bring, and its choice among equal shots. Hard is compared with a plain version late in a round, and every level with sample contests.
+- That the computer takes two seconds at most over a shot.
 - Reading commands, and everything that's printed.
 
 ## What's checked at run time

@@ -12,6 +12,18 @@ const servings_ahead = 2
 pub fn choose(round: Round, level: Level) -> Shot uses nothing {
   claim round.can_slide(result.kind)
 
+  // No shot would do better by the level's own measure, which for hard is claimed in foresight.
+  spec bare = round.with_bare_counter()
+  claim every shot: Shot {
+    if round.can_slide(shot.kind) {
+      match level {
+        :easy => weigh(bare, shot) <= weigh(bare, result)
+        :normal => weigh(round, shot) <= weigh(round, result)
+        :hard => result == foresight.best_shot(round)
+      }
+    }
+  }
+
   match level {
     :easy => best_shot(round.with_bare_counter())
     :normal => best_shot(round)

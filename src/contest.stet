@@ -30,8 +30,15 @@ pub type Contest {
   // Between turns and rounds, no tip is lost or counted again.
   claim every method except [take_turn, take_computers_turn] { @bites() == (old self).bites() }
 
+  // Once a glass has been slid, the level never changes.
+  claim every method {
+    if old @has_begun { @has_begun and @level == old @level }
+  }
+  claim every method except [set_level] { @level == old @level }
+
 pub fn Contest.new(seed: Int, level: Level) -> Contest {
   claim result.bites() == []
+  claim result.level == level and not result.has_begun
 
   // Each generator gets the whole seed, and a stream of it that the other doesn't have.
   claim random.stream.calls.size == 2
@@ -58,6 +65,9 @@ fn patch_between(edit rng: random.Rng, low: Int, high: Int) -> Patch {
 
 // Returns false if it's too late.
 pub fn Contest.set_level(edit self, level: Level) -> Bool {
+  claim result == not old @has_begun
+  claim identical(self, Contest { ..old self, level: if result { level } else { old @level } })
+
   if @has_begun { return false }
   @level = level
   true
@@ -73,6 +83,9 @@ pub fn Contest.take_turn(edit self, shot: Shot) -> Turn {
 
   // The tips that the turn tells of are added to the score, and no others.
   claim @bites() == (old self).bites() + result.bites
+
+  // Any slide fixes the level, and none has a say in the next round's water.
+  claim @has_begun and identical(@spills, old @spills)
 
   @has_begun = true
   @round.play(shot, @hand.wobble())
@@ -122,6 +135,25 @@ pub fn Contest.start_next_round(edit self) {
   @earlier_bites.extend(@round.bites)
   @round = Round(openers[@round_number], spill(edit @spills))
   @round_number += 1
+}
+
+// A seed gives the same water, and the same generators for what's to come, at every level.
+pub fn the_level_changes_no_luck(seed: Int, level_a: Level, level_b: Level) -> ProofOnly<Bool> {
+  claim result
+
+  (a, b) = (Contest(seed, level_a), Contest(seed, level_b))
+  proof_only(a.round == b.round and identical(a.hand, b.hand) and identical(a.spills, b.spills))
+}
+
+// The next round's water depends on its generator alone, and not on the level or the play so far.
+pub fn the_water_plays_no_favorites(take a: Contest, take b: Contest) -> ProofOnly<Bool> {
+  proved require a.round.is_over() and not a.is_over() and b.round.is_over() and not b.is_over()
+  proved require identical(a.spills, b.spills)
+  claim result
+
+  a.start_next_round()
+  b.start_next_round()
+  proof_only(a.round.counter.wet == b.round.counter.wet and identical(a.spills, b.spills))
 }
 
 pub fn Contest.bites(self) -> List<Bite> {

@@ -11,10 +11,32 @@ import ./sundae { Sundae }
 data Weighed { sundae: Sundae, push: Push, worth: Int }
 
 pub fn best_shot(round: Round) -> Shot {
+  claim round.can_slide(result.kind)
+
+  // If any shot keeps from throwing its glass away, so does this one, and it's worth no less.
+  claim any chosen in round.tray(round.clerk) {
+    chosen.kind == result.kind and every other in round.tray(round.clerk) {
+      every push: Push {
+        if not throws_away(round.counter, other, push) {
+          not throws_away(round.counter, chosen, result.push)
+            and worth(round, other, push) <= worth(round, chosen, result.push)
+        }
+      }
+    }
+  }
+
   replies = round.tray(round.clerk.rival())
   shots = weigh_shots(round.tray(round.clerk), (sundae, distance) => {
     lead_after_reply(copy round.counter, sundae, distance, replies)
   })
+
+  prove every shot in shots {
+    round.tray(round.clerk).has(shot.sundae) and shot.worth == worth(round, shot.sundae, shot.push)
+  }
+
+  prove every sundae in round.tray(round.clerk) {
+    every push: Push { is_listed(shots, sundae, push) }
+  }
 
   // Shots that throw a glass away rank below all others, so one is only taken if there's no other.
   best = shots.max_by(
@@ -23,13 +45,61 @@ pub fn best_shot(round: Round) -> Shot {
   Shot { kind: best.sundae.kind, push: best.push }
 }
 
+// All seven errors count, each by the odds of the difference of two four-sided dice.
+spec fn by_the_odds(push: Push, outcome: fn(Size) -> Int) -> Int {
+  4 * outcome(push)
+    + 3 * (outcome(push - 1) + outcome(push + 1))
+    + 2 * (outcome(push - 2) + outcome(push + 2))
+    + (outcome(push - 3) + outcome(push + 3))
+}
+
+spec fn worth(round: Round, sundae: Sundae, push: Push) -> Int {
+  by_the_odds(
+    push,
+    distance => lead_after_reply(round.counter, sundae, distance, round.tray(round.clerk.rival())),
+  )
+}
+
+spec fn is_listed(shots: [Weighed], sundae: Sundae, push: Int) -> Bool {
+  any shot in shots { shot.sundae == sundae and shot.push == push }
+}
+
 // Lists the shots in the order that breaks ties: by the tray, and then from the softest push.
 fn weigh_shots(tray: [Sundae], outcome: fn(Sundae, Size) -> Int) -> List<Weighed> {
+  claim every shot in result {
+    tray.has(shot.sundae)
+      and shot.worth == by_the_odds(shot.push, distance => outcome(shot.sundae, distance))
+  }
+
+  claim every sundae in tray {
+    every push: Push { is_listed(result, sundae, push) }
+  }
+
   var shots = List<Weighed>()
-  for sundae in tray {
+  for at, sundae in tray {
+    invariant every shot in shots {
+      tray.has(shot.sundae)
+        and shot.worth == by_the_odds(shot.push, distance => outcome(shot.sundae, distance))
+    }
+
+    invariant every done in tray[..at] {
+      every push: Push { is_listed(shots, done, push) }
+    }
+
     // Seven pushes can come out at each distance, so trying it just once saves most of the work.
     outcomes = List.filled_by(max_push + max_wobble + 1, distance => outcome(sundae, distance))
     for push in min_push..max_push + 1 {
+      invariant every shot in shots {
+        tray.has(shot.sundae)
+          and shot.worth == by_the_odds(shot.push, distance => outcome(shot.sundae, distance))
+      }
+
+      invariant every done in tray[..at] {
+        every other: Push { is_listed(shots, done, other) }
+      }
+
+      invariant every softer in min_push..push { is_listed(shots, sundae, softer) }
+
       shots.push(Weighed { sundae, push, worth: wobbles.sum(wobble => outcomes[push + wobble]) })
     }
   }
@@ -49,7 +119,32 @@ fn lead_after_reply(
 }
 
 fn best_reply(counter: Counter, tray: [Sundae]) -> Int {
+  // The rival picks one shot for all seven errors, and no shot would do better.
+  claim every sundae in tray {
+    every push: Push {
+      by_the_odds(push, distance => try_slide(counter, sundae, distance).0) <= result
+    }
+  }
+
+  claim if tray.is_empty() {
+    result == 0
+  } else {
+    any sundae in tray {
+      any push: Push {
+        by_the_odds(push, distance => try_slide(counter, sundae, distance).0) == result
+      }
+    }
+  }
+
   shots = weigh_shots(tray, (sundae, distance) => try_slide(copy counter, sundae, distance).0)
+  prove every sundae in tray {
+    every push: Push {
+      is_listed(shots, sundae, push) and any shot in shots {
+        shot.worth == by_the_odds(push, distance => try_slide(counter, sundae, distance).0)
+      }
+    }
+  }
+
   shots.map(shot => shot.worth).max() else 0  // The tray is empty after a round's last slide.
 }
 

@@ -37,6 +37,13 @@ claim before Contest.new(seed) {
   }
 }
 
+// The level is the one in the options, unless the player types another.
+claim before Contest.new(_, level) {
+  any cli.read<Options>(_, _, _, _, _) returned options { level == options.level }
+}
+
+claim before Contest.set_level(_, level) { last command.parse returned :set_level(level) }
+
 // The player's shot is the one that was typed. The computer's goes by the round and level alone.
 claim before Contest.take_turn(contest, shot) {
   match contest.round.clerk {

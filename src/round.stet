@@ -37,7 +37,12 @@ pub fn Round.new(first: Clerk, wet: [Patch]) -> Round {
 }
 
 // The round as it looks to someone who overlooks the glasses on the counter.
-pub fn Round.with_bare_counter(self) -> Round { Round { ..self, counter: Counter(@counter.wet) } }
+pub fn Round.with_bare_counter(self) -> Round {
+  claim result.counter.glasses == [] and result.counter.wet == @counter.wet
+  claim result.waiting == @waiting and result.clerk == @clerk
+
+  Round { ..self, counter: Counter(@counter.wet) }
+}
 
 pub fn Round.is_over(self) -> Bool { @waiting.is_empty() }
 
