@@ -77,31 +77,35 @@ fn weigh_shots(tray: [Sundae], outcome: fn(Sundae, Size) -> Int) -> List<Weighed
 
   var shots = List<Weighed>()
   for at, sundae in tray {
-    invariant every shot in shots {
-      tray.has(shot.sundae)
-        and shot.worth == by_the_odds(shot.push, distance => outcome(shot.sundae, distance))
-    }
-
     invariant every done in tray[..at] {
       every push: Push { is_listed(shots, done, push) }
     }
 
-    // Seven pushes can come out at each distance, so trying it just once saves most of the work.
-    outcomes = List.filled_by(max_push + max_wobble + 1, distance => outcome(sundae, distance))
-    for push in min_push..max_push + 1 {
-      invariant every shot in shots {
-        tray.has(shot.sundae)
-          and shot.worth == by_the_odds(shot.push, distance => outcome(shot.sundae, distance))
-      }
+    more = weigh_pushes(sundae, outcome)
+    prove every push: Push { is_listed(more, sundae, push) }
+    shots.extend(more)
+  }
 
-      invariant every done in tray[..at] {
-        every other: Push { is_listed(shots, done, other) }
-      }
+  shots
+}
 
-      invariant every softer in min_push..push { is_listed(shots, sundae, softer) }
+fn weigh_pushes(sundae: Sundae, outcome: fn(Sundae, Size) -> Int) -> List<Weighed> {
+  claim every shot in result {
+    shot.sundae == sundae
+      and shot.worth == by_the_odds(shot.push, distance => outcome(shot.sundae, distance))
+  }
 
-      shots.push(Weighed { sundae, push, worth: wobbles.sum(wobble => outcomes[push + wobble]) })
-    }
+  claim every push: Push { is_listed(result, sundae, push) }
+
+  // Seven pushes can come out at each distance, so trying it just once saves most of the work.
+  outcomes = List.filled_by(max_push + max_wobble + 1, distance => outcome(sundae, distance))
+  var shots = List<Weighed>()
+  for push in min_push..max_push + 1 {
+    invariant every softer in min_push..push { is_listed(shots, sundae, softer) }
+
+    total = wobbles.sum(wobble => outcomes[push + wobble])
+    prove total == by_the_odds(push, distance => outcome(sundae, distance))
+    shots.push(Weighed { sundae, push, worth: total })
   }
 
   shots
@@ -136,6 +140,8 @@ fn best_reply(counter: Counter, tray: [Sundae]) -> Int {
     }
   }
 
+  if tray.is_empty() { return 0 }  // A round's last slide has no reply.
+
   shots = weigh_shots(tray, (sundae, distance) => try_slide(copy counter, sundae, distance).0)
   prove every sundae in tray {
     every push: Push {
@@ -145,7 +151,7 @@ fn best_reply(counter: Counter, tray: [Sundae]) -> Int {
     }
   }
 
-  shots.map(shot => shot.worth).max() else 0  // The tray is empty after a round's last slide.
+  shots.map(shot => shot.worth).max() else panic("every glass has its shots")
 }
 
 // Returns the lead that a slide gives its glass's owner in one serving, and the counter after that.
