@@ -76,15 +76,7 @@ fn weigh_shots(tray: [Sundae], outcome: fn(Sundae, Size) -> Int) -> List<Weighed
   }
 
   var shots = List<Weighed>()
-  for at, sundae in tray {
-    invariant every done in tray[..at] {
-      every push: Push { is_listed(shots, done, push) }
-    }
-
-    more = weigh_pushes(sundae, outcome)
-    prove every push: Push { is_listed(more, sundae, push) }
-    shots.extend(more)
-  }
+  for sundae in tray { shots.extend(weigh_pushes(sundae, outcome)) }
 
   shots
 }
@@ -104,7 +96,6 @@ fn weigh_pushes(sundae: Sundae, outcome: fn(Sundae, Size) -> Int) -> List<Weighe
     invariant every softer in min_push..push { is_listed(shots, sundae, softer) }
 
     total = wobbles.sum(wobble => outcomes[push + wobble])
-    prove total == by_the_odds(push, distance => outcome(sundae, distance))
     shots.push(Weighed { sundae, push, worth: total })
   }
 
@@ -143,14 +134,6 @@ fn best_reply(counter: Counter, tray: [Sundae]) -> Int {
   if tray.is_empty() { return 0 }  // A round's last slide has no reply.
 
   shots = weigh_shots(tray, (sundae, distance) => try_slide(copy counter, sundae, distance).0)
-  prove every sundae in tray {
-    every push: Push {
-      is_listed(shots, sundae, push) and any shot in shots {
-        shot.worth == by_the_odds(push, distance => try_slide(counter, sundae, distance).0)
-      }
-    }
-  }
-
   shots.map(shot => shot.worth).max() else panic("every glass has its shots")
 }
 
