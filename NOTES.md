@@ -1,7 +1,7 @@
 # Notes
 
 ## Open questions
-None.
+- Should `restart` repeat the hand's errors when there's no `--seed`? It was asked to begin "as if the program had been started afresh on the same seed", but then a player could note the errors, restart and allow for each one, which rule 9 forbids. So for now the rule wins: without `--seed`, a restart keeps the water and draws new errors. With `--seed`, it repeats both.
 
 ## Rules that must always hold
 1. Glasses never pass through each other.
@@ -12,10 +12,12 @@ None.
 6. The computer's hand is exactly as unsteady as mine.
 7. At every level, the computer knows no coming error, its own or mine.
 8. At every level, the computer weighs each shot across all of its possible errors.
-9. Without `--seed`, a contest's errors can't be learned from an earlier contest, or read from the wet patches.
+9. Without `--seed`, a contest's errors can't be learned from an earlier contest, even one that was given up by `restart`, or read from the wet patches.
 10. The clerk with more in tips wins.
 11. A level changes only which shots the computer chooses. The same seed gives the same water and the same errors, in the same order, at every level.
-12. Once a glass has been slid, the level never changes.
+12. Once a glass has been slid in a contest, that contest's level never changes.
+13. A restart never changes where the water lies in either round.
+14. No tip or glass from before a restart counts after it.
 
 ## Other rules
 - Both clerks slide from the same end. A contest is two rounds. The player opens the first, and the computer the second.
@@ -36,5 +38,8 @@ None.
 - `--level` takes just a level's whole name, in small letters. At the prompt, capitals and any start of the name will do, but `level` is typed in full.
 - The contest's first slide fixes the level, even if that glass is lost. From then on, naming any level is refused, even the one in force. A word that starts no level's name always gets the list of levels.
 - After the verdict, a win suggests the next level up, and a loss the next level down, if there is one. A draw or quitting suggests nothing.
+- `restart` works at any prompt, as often as it's typed. It gives up the contest with no verdict or suggestion, and begins a new one at round 1, without the introduction.
+- The new contest has the level that was in force, which can be changed until its own first slide. The suggestion goes by the level of the contest that was finished.
+- `restart` may have capitals, but is typed in full and alone. Anything less or more is a mistyped line.
 - Equal tips are a draw.
 - A mistyped line, `aim`, `look`, `level` and `help` cost no turn. The end of the input counts as `quit`.
