@@ -12,6 +12,9 @@ import ./sundae { Clerk, Kind }
 // Who goes first in each round. Sliding last is an advantage, so each clerk gets to.
 pub const openers: List<Clerk> = [:player, :computer]
 
+// These are apart, so that a contest can have another's water without having its errors.
+pub data Seeds { water: Int, hand: Int }
+
 pub type Contest {
   pub readonly round: Round,
   pub readonly round_number: Int,
@@ -36,18 +39,19 @@ pub type Contest {
   }
   claim every method except [set_level] { @level == old @level }
 
-pub fn Contest.new(seed: Int, level: Level) -> Contest {
+pub fn Contest.new(seeds: Seeds, level: Level) -> Contest {
   claim result.bites() == []
   claim result.level == level and not result.has_begun
 
-  // Each generator gets the whole seed, and a stream of it that the other doesn't have.
+  // Each generator gets the whole of its seed, and a stream that the other doesn't have.
   claim random.stream.calls.size == 2
-  claim before random.stream(from, index) { from == seed and not random.stream(_, index) called }
-  claim before Hand.new(rng) { last random.stream returned rng }
+  claim before random.stream(_, index) { not random.stream(_, index) called }
+  claim before spill(rng) { last random.stream(seeds.water, _) returned rng }
+  claim before Hand.new(rng) { last random.stream(seeds.hand, _) returned rng }
 
-  var spills = random.stream(seed, 0)
+  var spills = random.stream(seeds.water, 0)
   round = Round(openers[0], spill(edit spills))
-  hand = Hand(random.stream(seed, 1))
+  hand = Hand(random.stream(seeds.hand, 1))
   Contest { round, round_number: 1, level, earlier_bites: [], hand, spills }
 }
 
@@ -138,10 +142,10 @@ pub fn Contest.start_next_round(edit self) {
 }
 
 // A seed gives the same water, and the same generators for what's to come, at every level.
-pub fn the_level_changes_no_luck(seed: Int, level_a: Level, level_b: Level) -> ProofOnly<Bool> {
+pub fn the_level_changes_no_luck(seeds: Seeds, level_a: Level, level_b: Level) -> ProofOnly<Bool> {
   claim result
 
-  (a, b) = (Contest(seed, level_a), Contest(seed, level_b))
+  (a, b) = (Contest(seeds, level_a), Contest(seeds, level_b))
   proof_only(a.round == b.round and identical(a.hand, b.hand) and identical(a.spills, b.spills))
 }
 

@@ -1,5 +1,8 @@
 import ./round { Push }
 
+// What --seed gives.
+pub fn seeded(seed: Int) -> Seeds { Seeds { water: seed, hand: seed } }
+
 fn plain_shot(round: Round, push: Push) -> Shot {
   Shot { kind: round.tray(round.clerk)[0].kind, push }
 }
@@ -19,7 +22,7 @@ fn play_out(edit contest: Contest, push: Push) -> List<Turn> {
 }
 
 test "each clerk opens a round, and the computer beats both dribbling and smashing" {
-  var contest = Contest(1, :normal)
+  var contest = Contest(seeded(1), :normal)
   turns = play_out(edit contest, each(28, 70))
   expect turns.size == 20
   expect (turns[0].clerk, turns[10].clerk) == (:player, :computer)
@@ -28,8 +31,8 @@ test "each clerk opens a round, and the computer beats both dribbling and smashi
 }
 
 test "the errors are the same whoever is pushing, and however hard" (seed: Int, a: Push, b: Push) {
-  var contest = Contest(seed, :normal)
-  var swapped = Contest { ..Contest(seed, :normal), round: Round(:computer, []) }
+  var contest = Contest(seeded(seed), :normal)
+  var swapped = Contest { ..Contest(seeded(seed), :normal), round: Round(:computer, []) }
   while not contest.round.is_over() {
     turn = contest.take_turn(plain_shot(contest.round, a))
     other = swapped.take_turn(plain_shot(swapped.round, b))
@@ -39,7 +42,7 @@ test "the errors are the same whoever is pushing, and however hard" (seed: Int, 
 
 test "the computer takes the same shot whichever error is coming" {
   turns = List.filled_by(12, seed => {
-    var contest = Contest { ..Contest(seed, :normal), round: Round(:computer, []) }
+    var contest = Contest { ..Contest(seeded(seed), :normal), round: Round(:computer, []) }
     contest.take_computers_turn()
   })
 
@@ -51,8 +54,8 @@ test "the computer takes the same shot whichever error is coming" {
 data Luck { waters: List<List<Patch>>, errors: List<Int> }
 
 // Every glass stops short, which is quick to play.
-fn luck_of(seed: Int) -> Luck {
-  var contest = Contest(seed, :normal)
+fn luck_from(seeds: Seeds) -> Luck {
+  var contest = Contest(seeds, :normal)
   var luck = Luck { waters: [contest.round.counter.wet], errors: [] }
   while not contest.is_over() {
     if contest.round.is_over() {
@@ -64,6 +67,13 @@ fn luck_of(seed: Int) -> Luck {
   }
 
   luck
+}
+
+fn luck_of(seed: Int) -> Luck { luck_from(seeded(seed)) }
+
+test "the water goes by its own seed, and the errors by the hand's" (seeds: Seeds) {
+  expect luck_from(seeds)
+    == Luck { waters: luck_of(seeds.water).waters, errors: luck_of(seeds.hand).errors }
 }
 
 test "each round's wet patches are apart, between the line and the end" (seed: Int) {
@@ -123,10 +133,10 @@ test "each clerk gets each error as often as the dice would give it" {
   }
 }
 
-expect Contest(1, :normal).leader() is none
+expect Contest(seeded(1), :normal).leader() is none
 
 test "the first slide fixes the level for good, even when the counter is empty again" {
-  var contest = Contest(1, :hard)
+  var contest = Contest(seeded(1), :hard)
   expect contest.set_level(:normal) and contest.set_level(:easy)
   while not contest.is_over() {
     if contest.round.is_over() {

@@ -4,7 +4,7 @@ import io
 import random
 import ./command
 import ./computer
-import ./contest { Contest, openers }
+import ./contest { Contest, Seeds, openers }
 import ./hand { Hand }
 import ./help
 import ./level { Level }
@@ -28,11 +28,12 @@ claim before Contest.new(_) { not Contest.new called }
 claim before Hand.new(_) { not Hand.new called }
 
 // Unless the player asks for a seed, it's drawn from too many for anyone to learn their errors.
-claim before Contest.new(seed) {
+claim before Contest.new(seeds) {
   any cli.read<Options>(_, _, _, _, _) returned options {
     match options.seed {
-      some(asked) => seed == asked
-      none => last Random.below(Int.max_value()) returned seed
+      some(asked) => seeds.water == asked and seeds.hand == asked
+      none => Random.below(Int.max_value()) returned seeds.water
+        and last Random.below(Int.max_value()) returned seeds.hand
     }
   }
 }
@@ -72,9 +73,12 @@ data Options {
 
 Options is cli.Cli { seed as "--seed N", level as "--level" }
 
+fn Options.pick_seed(self) -> Int { @seed else Random.below(Int.max_value()) }
+
 fn main() -> u8 {
   options = cli.read<Options>("sundaes") catch e { return cli.report(e) }
-  var contest = Contest(options.seed else Random.below(Int.max_value()), options.level)
+  seeds = Seeds { water: options.pick_seed(), hand: options.pick_seed() }
+  var contest = Contest(seeds, options.level)
   Console.print(help.introduction(contest.level))
   play(edit contest) catch e { return io.report(1, "sundaes: {e}") }
   0

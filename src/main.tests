@@ -1,5 +1,6 @@
 // These tests run the real main on a simulated machine.
 import server/scenarios { run_command }
+import ./contest { seeded }
 import ./hand { Wobble }
 
 const one_round = "boat 48\nmug 60\nparfait 44\ntulip 36\ndish 27\n"
@@ -38,7 +39,7 @@ fn typed_shot(line: Str, round: Round) -> Shot {
 
 // What a player would type in the contest with this seed, if they played as the computer does.
 fn expert_input(seed: Int) -> Text {
-  var contest = Contest(seed, :normal), input = ""
+  var contest = Contest(seeded(seed), :normal), input = ""
   while not contest.is_over() {
     if contest.round.is_over() { contest.start_next_round() }
     turn = contest.take_turn(computer.choose(contest.round, :normal))
@@ -85,7 +86,7 @@ test "the computer's shots are those that an onlooker would work out for it" wit
   with_game(() => {
     (seed, level) = (each(7, 8), each(Level.all))
     lines = lines_with(transcript(one_round, seed, level), "it comes out").first_items(10)
-    var round = copy Contest(seed, level).round
+    var round = copy Contest(seeded(seed), level).round
     for at, line in lines {
       shot = match round.clerk {
         :computer => computer.choose(round, level)
@@ -114,7 +115,7 @@ test "aim and look show the round as it stands, and each turn shows its own" wit
   with_game(() => {
     text = transcript("boat 48\naim mug 61\nlook\n")
     errors = lines_with(text, "it comes out").map(line => wobble_told(line))
-    var round = copy Contest(7, :normal).round
+    var round = copy Contest(seeded(7), :normal).round
     yours = story.tell(round.play(Shot { kind: :boat, push: 48 }, errors[0]))
     expect text.contains("\n{yours}\n\n{view.board(round)}\n{view.tips_line(round.bites)}\n")
 
