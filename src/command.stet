@@ -3,7 +3,16 @@ import ./level { Level }
 import ./round { Push, Round, Shot, max_push, min_push }
 import ./sundae { Kind }
 
-pub type Command = slide(Shot) | aim(Shot) | look | show_level | set_level(Level) | help | quit
+pub type Command =
+  | slide(Shot)
+  | aim(Shot)
+  | look
+  | show_level
+  | set_level(Level)
+  | help
+  | restart
+  | quit
+
 pub type Mistake = unknown | bad_push | already_slid(Kind) | bad_level
 
 pub fn Mistake.advice(self) -> Text {
@@ -23,6 +32,7 @@ pub fn parse(line: Str, round: Round) -> Command {
     ["help" | "h" | "?"] => :help
     ["look" | "l"] => :look
     ["quit" | "q"] => :quit
+    ["restart"] => :restart  // It has no short form, so that a slip can't cost a contest.
     ["level"] => :show_level
     ["level", name] => :set_level(parse_level(name))
     ["aim" | "a", glass, push] => :aim(parse_shot(glass, push, round))

@@ -32,6 +32,14 @@ test "a level is named by one word, after the whole word level" {
   for line in ["l hard", "lev hard", "leve", "level hard now"] { expect typed(line) fails :unknown }
 }
 
+test "restart is typed in full and alone, in any capitals" {
+  for line in ["restart", "  RESTART ", "Restart"] { expect typed(line) == :restart }
+  for size in 1.."restart".size { expect typed("restart"[..size]) fails :unknown }
+  for line in ["restarts", "restart now", "restart 40", "re start", "restart restart"] {
+    expect typed(line) fails :unknown
+  }
+}
+
 test "anything else isn't understood" {
   expect typed(each("", "mug", "bowl 40", "mug 40 50", "aim 40", "é 40")) fails :unknown
 }

@@ -1,4 +1,4 @@
-// Plays one contest on standard input and output, a line at a time.
+// Plays on standard input and output, a line at a time.
 import cli
 import io
 import random
@@ -23,9 +23,14 @@ claim never uses random.stream except [Contest.new]
 // Nor can a shot be taken without an error. The computer's plans and `aim` only read the round.
 claim never uses Round.play except [Contest.take_turn, computer.choose, story.preview]
 
-// There's one contest and one hand, so no shot can be tried out on a twin from the same seed.
-claim before Contest.new(_) { not Contest.new called }
-claim before Hand.new(_) { not Hand.new called }
+// Each further contest or hand takes a `restart` of its own, so no shot can be tried on a twin.
+claim before Contest.new(_) {
+  after Contest.new(_) returned _ { last command.parse returned :restart }
+}
+
+claim before Hand.new(_) {
+  after Hand.new(_) returned _ { last command.parse returned :restart }
+}
 
 // Unless the player asks for a seed, it's drawn from too many for anyone to learn their errors.
 claim before Contest.new(seeds) {
@@ -38,9 +43,13 @@ claim before Contest.new(seeds) {
   }
 }
 
-// The level is the one in the options, unless the player types another.
+// The level is the one in the options, unless the player types another. A restart keeps it.
 claim before Contest.new(_, level) {
-  any cli.read<Options>(_, _, _, _, _) returned options { level == options.level }
+  if Contest.new called {
+    last play(_, given_up) returned :restart and level == given_up.level
+  } else {
+    any cli.read<Options>(_, _, _, _, _) returned options { level == options.level }
+  }
 }
 
 claim before Contest.set_level(_, level) { last command.parse returned :set_level(level) }
@@ -77,15 +86,29 @@ fn Options.pick_seed(self) -> Int { @seed else Random.below(Int.max_value()) }
 
 fn main() -> u8 {
   options = cli.read<Options>("sundaes") catch e { return cli.report(e) }
-  seeds = Seeds { water: options.pick_seed(), hand: options.pick_seed() }
-  var contest = Contest(seeds, options.level)
-  Console.print(help.introduction(contest.level))
-  play(edit contest) catch e { return io.report(1, "sundaes: {e}") }
+  Console.print(help.introduction(options.level))
+  play_contests(options) catch e { return io.report(1, "sundaes: {e}") }
   0
 }
 
-fn play(edit contest: Contest) {
-  var input = io.stdin()
+// Plays until there's a verdict or the player quits, with a new contest after each restart.
+fn play_contests(options: Options) {
+  var input = io.stdin(), level = options.level
+  water = options.pick_seed()
+
+  loop {
+    // The hand's seed is picked each time. Without --seed, no error can be learned by restarting.
+    var contest = Contest(Seeds { water, hand: options.pick_seed() }, level)
+    if play(edit input, edit contest) != :restart { return }
+
+    Console.print("You wipe the counter and start over.")
+    level = contest.level
+  }
+}
+
+type Ending = verdict | restart | quit
+
+fn play(edit input: io.Reader, edit contest: Contest) -> Ending {
   announce_round(contest)
 
   while not contest.is_over() {
@@ -97,13 +120,13 @@ fn play(edit contest: Contest) {
 
     turn = match contest.round.clerk {
       :computer => contest.take_computers_turn()
-      :player => {
-        shot = ask_for_shot(edit input, edit contest) else {
+      :player => match ask_player(edit input, edit contest) {
+        :slide(shot) => contest.take_turn(shot)
+        :restart => return :restart
+        :quit => {
           Console.print("You hang up your apron.")
-          return
+          return :quit
         }
-
-        contest.take_turn(shot)
       }
     }
 
@@ -114,6 +137,7 @@ fn play(edit contest: Contest) {
   winner = contest.leader()
   Console.print("\n{story.verdict(winner)}")
   if story.suggestion(winner, contest.level) is some(line) { Console.print(line) }
+  :verdict
 }
 
 fn announce_round(contest: Contest) {
@@ -126,20 +150,22 @@ fn show(contest: Contest) {
   Console.print(view.tips_line(contest.bites()))
 }
 
-// Returns none if the player quits, or the input ends.
-fn ask_for_shot(edit input: io.Reader, edit contest: Contest) -> Shot? {
-  claim if succeeds and result is some(shot) { contest.round.can_slide(shot.kind) }
+type Decision = slide(Shot) | restart | quit
+
+// The end of the input counts as quitting.
+fn ask_player(edit input: io.Reader, edit contest: Contest) -> Decision {
+  claim if succeeds and result is :slide(shot) { contest.round.can_slide(shot.kind) }
 
   loop {
     Console.print("\nYour slide? (GLASS PUSH, aim GLASS PUSH, look, help or quit)")
-    line = try input.read_line()
+    line = input.read_line() else return :quit
     typed = command.parse(line.utf8_lossy(), contest.round) catch mistake {
       Console.print(mistake.advice())
       continue
     }
 
     match typed {
-      :slide(shot) => return shot
+      :slide(shot) => return :slide(shot)
       :aim(shot) => Console.print(story.preview(contest.round, shot))
       :look => show(contest)
       :show_level => Console.print(view.level_line(contest.level))
@@ -149,7 +175,8 @@ fn ask_for_shot(edit input: io.Reader, edit contest: Contest) -> Shot? {
         Console.print("The level is fixed once a glass has been slid.")
       }
       :help => Console.print(help.rules())
-      :quit => return none
+      :restart => return :restart
+      :quit => return :quit
     }
   }
 }

@@ -4,6 +4,7 @@ import ./contest { seeded }
 import ./hand { Wobble }
 
 const one_round = "boat 48\nmug 60\nparfait 44\ntulip 36\ndish 27\n"
+const wiped = "You wipe the counter and start over.\n"
 const try_easy = "For a gentler contest, try --level easy."
 const try_hard = "For a tougher contest, try --level hard."
 
@@ -30,6 +31,17 @@ fn tips_told(text: Str, owner: Str) -> Int {
 fn wobble_told(line: Str) -> Wobble {
   size = line.cut_text("comes out ").1?.words().first()?.to_int() else 0
   if line.ends_with("too soft.") { -size } else { size }
+}
+
+// What was printed for each contest, without the introduction.
+fn contests_in(text: Str) -> List<Text> {
+  after_introduction = text.cut_text("changes it)\n").1 else panic("no introduction in {text}")
+  after_introduction.split_text(wiped).map(part => "{part}")
+}
+
+// The player's first few slides, when they take the same shots in both rounds.
+fn first_slides(count: Size) -> Text {
+  one_round.repeat(2).lines().first_items(count).map(line => "{line}\n").join("")
 }
 
 fn typed_shot(line: Str, round: Round) -> Shot {
@@ -212,5 +224,67 @@ test "help and --help explain the levels" with scenarios {
         expect text.contains(word)
       }
     }
+  })
+}
+
+test "a restart at any prompt gives up the contest, and begins the seed's afresh" with scenarios {
+  set_time_limit(120s)
+  with_game(() => {
+    fresh = transcript(one_round.repeat(2), level: :easy)
+    for count in 0..10 {
+      text = transcript("{first_slides(count)}restart\n{one_round.repeat(2)}", level: :easy)
+      [given_up, finished] = contests_in(text) else panic("there was one restart")
+      expect [finished] == contests_in(fresh)
+
+      // Nothing is printed between the prompt and the wiping.
+      expect contests_in(fresh)[0].starts_with(given_up) and given_up.ends_with("help or quit)\n")
+      expect lines_with(given_up, "You push").size == count
+    }
+  })
+}
+
+test "a restart keeps the level in force, and frees it until the next slide" with scenarios {
+  with_game(() => {
+    input = "restart\nlevel\nlevel normal\nboat 48\nlevel easy\n"
+      + "restart\nlevel\nlevel easy\nrestart\nboat 48\nlevel hard\nlevel\n"
+    expect contests_in(transcript(input, level: :hard)).map(text => lines_with(text, "evel")) == [
+      [],
+      ["Level: hard", "Level: normal", "The level is fixed once a glass has been slid."],
+      ["Level: normal", "Level: easy"],
+      ["The level is fixed once a glass has been slid.", "Level: easy"],
+    ]
+  })
+}
+
+test "the suggestion goes by the contest that was finished, which is the last" with scenarios {
+  with_game(() => {
+    input = "boat 48\nrestart\nlevel normal\n{one_round.repeat(2)}restart\n"
+    text = transcript(input, level: :easy)
+    expect text.ends_with("The computer wins, and you wash the glasses.\n{try_easy}\n")
+    expect contests_in(text).size == 2
+  })
+}
+
+test "a slip that's nearly restart changes nothing" with scenarios {
+  with_game(() => {
+    advice = `Type a glass and a push, as in "tulip 44", or else "help".`
+    prompt = "\nYour slide? (GLASS PUSH, aim GLASS PUSH, look, help or quit)\n"
+    text = transcript("boat 48\nr\nrest\nrestart now\nmug 60\n")
+    expect lines_with(text, advice).size == 3
+    expect text.replace("{advice}\n{prompt}", "") == transcript("boat 48\nmug 60\n")
+  })
+}
+
+test "without a seed, a restart keeps both rounds' water, but not the errors" with scenarios {
+  set_time_limit(120s)
+  with_game(() => {
+    input = "{first_slides(9)}restart\n".repeat(3) + one_round.repeat(2)
+    texts = contests_in(run_command("--level easy", input: input).stdout)
+    waters = texts.map(text => Set.of(lines_with(text, "Wet:")).keys())
+    expect waters.size == 4 and waters.all(water => water.size == 2 and water == waters[0])
+
+    // Each contest has drawn at least 19, and no round's come again in either round.
+    errors = texts.map(text => lines_with(text, "it comes out").map(line => wobble_told(line)))
+    expect Set.of(errors.flat_map(drawn => [copy drawn[..9], copy drawn[10..19]])).size == 8
   })
 }
