@@ -26,7 +26,10 @@ A sliding contest along a soda counter, played against the computer in a termina
 | `level` | see which level is in force |
 | `level hard` or `level h` | change the level, before the contest's first slide |
 | `help` | read the full rules |
+| `restart`, in full | give up the contest, and start over on the same counter |
 | `quit` | leave |
+
+A restart keeps the level, and each round's wet patches. With `--seed` the errors come again too. Without it they're new, so that you can't learn them by restarting.
 
 ## Levels
 

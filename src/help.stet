@@ -24,12 +24,13 @@ pub fn introduction(level: Level) -> Text {
 
 pub fn rules() -> Text {
   """
-    Commands, in which a first letter will do for any word but "level":
+    Commands, in which a first letter will do for any word but "level" or "restart":
       tulip 44       Slide a glass from your tray, with a push from {min_push} to {max_push}.
       aim tulip 44   See what that would do with each error. It costs no turn.
       look           Show the counter again.
       level          Show how well the computer is playing.
       level hard     Change that to easy, normal or hard, before the first slide.
+      restart        Give up, and start over with the same wet patches.
       quit           Leave.
 
     A push of 44 carries any glass 44 inches on a dry, empty counter. Two wet

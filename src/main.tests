@@ -288,3 +288,5 @@ test "without a seed, a restart keeps both rounds' water, but not the errors" wi
     expect Set.of(errors.flat_map(drawn => [copy drawn[..9], copy drawn[10..19]])).size == 8
   })
 }
+
+expect help.rules().lines().any(line => line.starts_with("  restart  "))
