@@ -60,11 +60,11 @@ A level only changes which shots the computer chooses. Its hand is always as uns
 - Every shot gets exactly one error, which is added to the push in full. Neither that error nor a later one depends on who is pushing, the shot or the score.
 - Each error is the next draw of the hand's generator, at the odds of the difference of two four-sided dice. That takes the generator to be fair.
 - Nothing else draws from a generator, but for laying out the wet patches. So no other code can skip an error, or draw it early from a copy.
-- Without `--seed`, the seed is drawn at random from the system. With it, the seed is the one that you gave.
+- Without `--seed`, the water's seed and the hand's are drawn at random from the system, and the hand's is drawn again for each contest. With it, both are the one that you gave.
 
 **The computer**
 - Anywhere in the program, a shot that's taken for the computer is the one that it chose before the error was drawn, given only the round and the level. That the round holds nothing hidden is left to whoever reads its fields. Your shot is the one that was read from the whole of a line that you typed.
-- Nothing can try a shot on the real hand and take it back: a run has one contest, which can't be copied.
+- Nothing can try a shot on the real hand and take it back within a contest: a contest can't be copied, and there's only another when you type `restart`.
 - At every level, the computer weighs all seven errors by their odds. What a shot is worth with one given error is only tested.
 - At normal, no shot that it could take weighs more than the one that it chooses. The same goes for easy, on a bare counter with the same water and trays.
 - Hard takes the best of the shots that don't throw its glass away, if there's any such shot. Telling which those are is only tested.
@@ -75,6 +75,12 @@ A level only changes which shots the computer chooses. Its hand is always as uns
 - The level is the one in the options, or one that you typed. Changing it changes nothing else in the contest.
 - Any slide fixes the level: after it, no method of the contest can change the level, even between rounds.
 
+**Restarting**
+- A line is read as `restart` just when it's that one word, in any capitals. After it, the contest gets no further turn and no verdict.
+- Every contest of a run has the same seed for its water, and each round's wet patches go by that seed alone.
+- Play always begins in round 1, with an empty counter, full trays, no tips and your slide, so nothing from before a restart counts.
+- The new contest has the level of the one that was given up, and that level isn't fixed yet.
+
 ## What's only tested
 
 - How far glasses slide and are knocked. One glass is compared with a count of the inches, two with a model of the laws of motion, and longer lines with a few examples.
@@ -82,8 +88,9 @@ A level only changes which shots the computer chooses. Its hand is always as uns
 - Where the wet patches lie, that they're new in each round, and that neither they nor earlier errors give away a coming error. That last test looks for simple correlations: the generator isn't made to keep a secret from someone who sets out to recover the seed.
 - That a contest is two rounds of ten slides, and who opens each.
 - The computer's estimate of the tips that a shot will bring, and its choice among equal shots. Hard is compared with a plain version late in a round, and every level with sample contests.
+- That a restart does go on to a new contest, and that the suggestion goes by that contest's level.
 - That the computer takes two seconds at most over a shot.
-- Reading commands, and everything that's printed.
+- Reading the other commands, and everything that's printed.
 
 ## What's checked at run time
 

@@ -27,12 +27,15 @@ pub fn Mistake.advice(self) -> Text {
 pub fn parse(line: Str, round: Round) -> Command {
   claim if succeeds and result is :slide(shot) | :aim(shot) { round.can_slide(shot.kind) }
 
+  // No slip can cost a contest.
+  claim (succeeds and result == :restart) == (line.lower_ascii().words().list() == ["restart"])
+
   lowered = line.lower_ascii()
   match lowered.words().list() {
     ["help" | "h" | "?"] => :help
     ["look" | "l"] => :look
     ["quit" | "q"] => :quit
-    ["restart"] => :restart  // It has no short form, so that a slip can't cost a contest.
+    ["restart"] => :restart
     ["level"] => :show_level
     ["level", name] => :set_level(parse_level(name))
     ["aim" | "a", glass, push] => :aim(parse_shot(glass, push, round))

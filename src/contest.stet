@@ -7,7 +7,7 @@ import ./hand { Hand }
 import ./level { Level }
 import ./motion { Patch, counter_length }
 import ./round { Round, Shot, Turn }
-import ./sundae { Clerk, Kind }
+import ./sundae { Clerk, Kind, Sundae }
 
 // Who goes first in each round. Sliding last is an advantage, so each clerk gets to.
 pub const openers: List<Clerk> = [:player, :computer]
@@ -39,12 +39,20 @@ pub type Contest {
   }
   claim every method except [set_level] { @level == old @level }
 
+  // Only a new round moves the water, or has a say in the next round's.
+  claim every method except [start_next_round] {
+    @round.counter.wet == old @round.counter.wet and identical(@spills, old @spills)
+  }
+
 pub fn Contest.new(seeds: Seeds, level: Level) -> Contest {
   claim result.bites() == []
   claim result.level == level and not result.has_begun
+  claim result.round_number == 1 and result.round.clerk == :player
+  claim result.round.counter.glasses == []
+  claim every owner: Clerk, kind: Kind { result.round.waiting.has(Sundae.full(owner, kind)) }
 
   // Each generator gets the whole of its seed, and a stream that the other doesn't have.
-  claim random.stream.calls.size == 2
+  claim random.stream.calls.size == 2 and Hand.new.calls.size == 1
   claim before random.stream(_, index) { not random.stream(_, index) called }
   claim before spill(rng) { last random.stream(seeds.water, _) returned rng }
   claim before Hand.new(rng) { last random.stream(seeds.hand, _) returned rng }
@@ -147,6 +155,20 @@ pub fn the_level_changes_no_luck(seeds: Seeds, level_a: Level, level_b: Level) -
 
   (a, b) = (Contest(seeds, level_a), Contest(seeds, level_b))
   proof_only(a.round == b.round and identical(a.hand, b.hand) and identical(a.spills, b.spills))
+}
+
+// The water's seed alone gives the first round's water, and the generator for the next round's.
+pub fn a_restart_moves_no_water(
+  a: Seeds,
+  level_a: Level,
+  b: Seeds,
+  level_b: Level,
+) -> ProofOnly<Bool> {
+  proved require a.water == b.water
+  claim result
+
+  (first, second) = (Contest(a, level_a), Contest(b, level_b))
+  proof_only(first.round == second.round and identical(first.spills, second.spills))
 }
 
 // The next round's water depends on its generator alone, and not on the level or the play so far.

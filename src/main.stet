@@ -23,22 +23,36 @@ claim never uses random.stream except [Contest.new]
 // Nor can a shot be taken without an error. The computer's plans and `aim` only read the round.
 claim never uses Round.play except [Contest.take_turn, computer.choose, story.preview]
 
-// Each further contest or hand takes a `restart` of its own, so no shot can be tried on a twin.
+// Each further contest, with its one hand, takes a `restart`. So no shot can be tried on a twin.
+claim never uses Hand.new except [Contest.new]
+
 claim before Contest.new(_) {
   after Contest.new(_) returned _ { last command.parse returned :restart }
 }
 
-claim before Hand.new(_) {
-  after Hand.new(_) returned _ { last command.parse returned :restart }
+// A restart never changes the water's seed.
+claim before Contest.new(seeds) {
+  every Contest.new(earlier) returned _ { seeds.water == earlier.water }
+}
+
+// Nothing from before a restart counts after it. Play always begins with a contest that's just as
+// it was made, and one that was given up gets no further turn, and no verdict.
+claim never uses Contest.take_turn except [play]
+claim never uses story.verdict except [play]
+
+claim before play(_, contest) {
+  any Contest.new(_) returned made { identical(contest, made) }
 }
 
 // Unless the player asks for a seed, it's drawn from too many for anyone to learn their errors.
+// The hand's is drawn again for each contest.
 claim before Contest.new(seeds) {
   any cli.read<Options>(_, _, _, _, _) returned options {
     match options.seed {
       some(asked) => seeds.water == asked and seeds.hand == asked
       none => Random.below(Int.max_value()) returned seeds.water
         and last Random.below(Int.max_value()) returned seeds.hand
+        and after Contest.new(_) returned _ { Random.below(Int.max_value()) called }
     }
   }
 }
@@ -109,6 +123,10 @@ fn play_contests(options: Options) {
 type Ending = verdict | restart | quit
 
 fn play(edit input: io.Reader, edit contest: Contest) -> Ending {
+  claim if succeeds { (result == :restart) == command.parse returned :restart }
+  claim before Contest.take_turn(_, _) { not command.parse returned :restart }
+  claim before story.verdict(_) { not command.parse returned :restart }
+
   announce_round(contest)
 
   while not contest.is_over() {
