@@ -45,52 +45,53 @@ A level only changes which shots the computer chooses. Its hand is always as uns
 
 **The glasses**
 - Glasses on the counter never overlap or pass through each other, at any moment of a slide.
-- A glass is kept just when it stops between the line and the end, and stays where it stopped.
+- A glass that stops between the line and the end stays where it stopped. Any other is lost.
 - A collision never adds energy, even by rounding, and no slide goes on forever.
 - A collision passes motion on, wherever it is in the line. Apart from rounding, momentum is kept, and the glasses part at three quarters of the speed at which they met.
-- Water halves the drag on a glass, whichever way it's moving. Just how far glasses slide and are knocked is only tested.
+- Water halves the drag on a glass, whichever way it's moving.
 
 **The tips**
-- After each slide, every customer gets one turn to eat, in order. They eat just when a glass is in reach, and from the nearest. A tie goes to the glass that was slid first.
-- Each bite is tipped for by the customer who took it. Each takes one scoop out of its glass, and no sundae gives more bites than it had scoops.
-- A clerk's tips are those for the bites from that clerk's glasses, and a turn adds just its own bites to the score, whoever takes it. No other method of the contest can lose a tip or count it again, even between rounds.
-- The winner is picked once the contest is over, as the clerk with more in tips, and equal tips are a draw. The words that announce it are only tested.
+- After each slide, every customer gets one turn to eat, in order. They eat from the nearest glass if it's in reach, and otherwise not at all. A tie goes to the glass that was slid first.
+- Each bite takes one scoop out of its glass, and earns one tip from the customer who took it. No sundae gives more bites than it had scoops.
+- The tip goes to the glass's owner. No tip is lost or counted twice, even between rounds.
+- Once the contest is over, the clerk with more in tips wins. Equal tips are a draw.
 
 **The hand**
 - Every shot gets exactly one error, which is added to the push in full. Neither that error nor a later one depends on who is pushing, the shot or the score.
-- Each error is the next draw of the hand's generator, at the odds of the difference of two four-sided dice. That takes the generator to be fair.
-- Nothing else draws from a generator, but for laying out the wet patches. So no other code can skip an error, or draw it early from a copy.
-- Without `--seed`, the water's seed and the hand's are drawn at random from the system, and the hand's is drawn again for each contest. With it, both are the one that you gave.
+- Errors have the odds of the difference of two four-sided dice, assuming that the random numbers behind them are fair.
+- An error is only drawn when a shot is taken. Nothing can skip one, peek at one, or try a shot and take it back, short of your typing `restart`.
+- With `--seed`, the wet patches and the errors come from your seed. Without it they come from random seeds, and the errors get a new one in each contest.
 
 **The computer**
-- Anywhere in the program, a shot that's taken for the computer is the one that it chose before the error was drawn, given only the round and the level. That the round holds nothing hidden is left to whoever reads its fields. Your shot is the one that was read from the whole of a line that you typed.
-- Nothing can try a shot on the real hand and take it back within a contest: a contest can't be copied, and there's only another when you type `restart`.
-- At every level, the computer weighs all seven errors by their odds. What a shot is worth with one given error is only tested.
-- At normal, no shot that it could take weighs more than the one that it chooses. The same goes for easy, on a bare counter with the same water and trays.
-- Hard takes the best of the shots that don't throw its glass away, if there's any such shot. Telling which those are is only tested.
-- The best reply to a given counter is one shot for all seven errors, and no glass on the tray would do better with any push.
+- The computer chooses before its error is drawn, and takes the shot that it chose. It's told only the level and the state of the round. That state is the counter, the trays, the bites so far and whose turn it is, but no proof stops more from being added.
+- Your own shot comes from the line that you typed, and never from the computer.
+- At every level, the computer rates a shot across all seven errors, each by its odds.
+- Normal takes the shot that it rates best. Easy does too, but rates them as if the counter were bare.
+- Hard takes the shot that it rates best of those that don't throw its glass away, if there are any.
+- When hard looks for your best reply, it tries every glass and push that you have, and doesn't suppose that you know your error.
 
 **The levels**
 - A seed gives the same water and the same errors at every level.
-- The level is the one in the options, or one that you typed. Changing it changes nothing else in the contest.
-- Any slide fixes the level: after it, no method of the contest can change the level, even between rounds.
+- The level comes from `--level`, or from a line that you typed. Changing it changes nothing else in the contest.
+- Once a glass has been slid, that contest's level never changes.
 
 **Restarting**
-- A line is read as `restart` just when it's that one word, in any capitals. After it, the contest gets no further turn and no verdict.
-- Every contest of a run has the same seed for its water, and each round's wet patches go by that seed alone.
+- The word `restart` alone, in any capitals, gives up the contest, and no other line is taken for it. That contest gets no further turn and no verdict.
+- A restart never changes either round's wet patches.
 - Play always begins in round 1, with an empty counter, full trays, no tips and your slide, so nothing from before a restart counts.
 - The new contest has the level of the one that was given up, and that level isn't fixed yet.
 
 ## What's only tested
 
-- How far glasses slide and are knocked. One glass is compared with a count of the inches, two with a model of the laws of motion, and longer lines with a few examples.
-- That a lone glass is never knocked less far for being lighter, or for being hit harder.
+- How far glasses slide and are knocked. One glass is compared with a count of the inches, two with a model of the laws of motion, and longer lines with a few examples. A rare knock down a line is several inches out: see REVIEWS.md.
+- That eating makes a glass lighter, and that a lone glass is never knocked less far for being lighter, or for being hit harder.
 - Where the wet patches lie, that they're new in each round, and that neither they nor earlier errors give away a coming error. That last test looks for simple correlations: the generator isn't made to keep a secret from someone who sets out to recover the seed.
 - That a contest is two rounds of ten slides, and who opens each.
-- The computer's estimate of the tips that a shot will bring, and its choice among equal shots. Hard is compared with a plain version late in a round, and every level with sample contests.
+- How the computer rates a shot with one given error, and so how well it looks ahead. Also which shots count as throwing a glass away, and its choice among equal shots. Hard is compared with a plain version late in a round, and every level with sample contests.
 - That a restart does go on to a new contest, and that the suggestion goes by that contest's level.
 - That the computer takes two seconds at most over a shot.
-- Reading the other commands, and everything that's printed.
+- Reading every command but `restart`, including which glass, push or level you named.
+- Everything that's printed, including the board, the tips and the verdict.
 
 ## What's checked at run time
 
