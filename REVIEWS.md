@@ -1,5 +1,23 @@
 # Reviews
 
+## 2027-01-09, second review, at 083dc3e
+
+No new bug was found. The code hasn't changed since the review below, so its bug and its questions for the owner still stand. Its first input still stops your boat at 64.
+
+### Tried, with nothing wrong
+- **The computer's choices.** All 15,000 of its shots in 1,500 contests, from each round's first to its last, matched a separate program written to the rules for the three levels, ties included. Hard never threw a glass away. That program moves glasses by a copy of this one's ticks, so it checks the choice and not the motion.
+- **Whether the levels are in order.** Taking the shot that looks best in `aim` won 150 of 150 contests at easy, 128 at normal and 40 at hard. Playing just as normal does won 73 of 150 against normal, so neither clerk seems favored.
+- **The motion,** searched on that copy of the ticks, and not on the built program:
+  - A lone glass stops just where counting the inches puts it, for every push, error and layout of the water.
+  - In 60 million slides at one standing glass, neither was more than 1.1 inches from exact motion, leaving out any that would meet twice. None was knocked less far for being lighter, or for being hit harder.
+  - In 15 million slides at lines of 2 to 9 glasses, many touching, the glasses never traveled farther than the push had energy for. None bounced back as far as the fountain.
+- **Learning the errors.** In 3,000 contests without a seed, and 3,000 with neighboring seeds, an error said nothing about the next shot's, the next round's or the next contest's. In 20,000 more without a seed, no run of 14 errors came twice. Recovering the seed wasn't tried.
+- **A real terminal:** Ctrl-D on an empty line and partway through one, Ctrl-C, stopping and resuming, resizing, hanging up, arrow and erase keys, and several commands pasted at once.
+- **Odd pipes:** closed input, input that comes a byte at a time, non-blocking input and output, and a slow reader. Nothing was lost.
+- A million restarts, which took under 2 s and no more memory than 100,000.
+- Commands with words swapped, missing or left over, and pushes such as `0x2c`, `4_4` and `44.0`.
+- All 12 sample transcripts, through the built program.
+
 ## 2027-01-09, at c70c8c8
 
 One small bug was found.
