@@ -1,8 +1,5 @@
 # Notes
 
-## Open questions
-- Should `restart` repeat the hand's errors when there's no `--seed`? It was asked to begin "as if the program had been started afresh on the same seed", but then a player could note the errors, restart and allow for each one, which rule 9 forbids. So for now the rule wins: without `--seed`, a restart keeps the water and draws new errors. With `--seed`, it repeats both.
-
 ## Rules that must always hold
 1. Glasses never pass through each other.
 2. A collision never adds energy.
@@ -18,6 +15,7 @@
 12. Once a glass has been slid in a contest, that contest's level never changes.
 13. A restart never changes where the water lies in either round.
 14. No tip or glass from before a restart counts after it.
+15. Without `--seed`, a restart keeps the water and draws new errors. With `--seed` it repeats both.
 
 ## Other rules
 - Both clerks slide from the same end. A contest is two rounds. The player opens the first, and the computer the second.
