@@ -54,6 +54,18 @@ test "a glass isn't pulled along by one that's moving away from it" {
   expect in_a_line[2] == alone[1]
 }
 
+test "a knock that passes back and forth down a line of four" {
+  line = [glass_at(35, 6), glass_at(27, 11), glass_at(23, 5), glass_at(18, 15)]
+  wet = [Patch { first: 22, last: 25 }, Patch { first: 41, last: 46 }]
+  expect slide(line, 25, 53, wet) == [60, 46, 30, 23, 19]
+}
+
+test "a knocked glass's stop doesn't jump about from one push to the next" {
+  line = [glass_at(63, 6), glass_at(39, 6), glass_at(28, 11), glass_at(21, 5)]
+  wet = [Patch { first: 29, last: 33 }, Patch { first: 41, last: 47 }]
+  expect List.filled_by(7, at => slide(line, 24, 59 + at, wet)[2]) == [56, 57, 57, 50, 50, 51, 51]
+}
+
 // This model has no ticks. A glass has a range in dry inches, and a wet inch uses up half of one.
 fn range_per_inch(wet: [Patch], mark: Int) -> F64 {
   if wet.any(patch => patch.first <= mark <= patch.last) { 0.5 } else { 1.0 }

@@ -33,3 +33,16 @@ check '--seed 1 --level easy' \
 check '--seed 3' \
   'level,level expert,level hard now,l hard,level e,l,LEVEL H,boat 36,level easy,level hard,level 3,level,quit' \
   'p 67' '325861974 4312'
+
+# Knocks down a line, in a real slide and in aim.
+check '--seed 2671 --level easy' \
+  'mug 27,boat 24,dish 21,tulip 18' \
+  'b 47,p 47,t 48,m 52' '2673462788 8843'
+
+check '--seed 668' \
+  'tulip 52,parfait 40,mug 59,boat 52,dish 56,dish 29,tulip 30,mug 57,parfait 31,aim boat 62' \
+  'm 52,b 32,t 50,p 25,d 10,b 46,p 35,m 32,t 65,d 33' '4235867356 20012'
+
+check '--seed 2470' \
+  'aim tulip 30,aim boat 44,aim dish 60,quit' \
+  '' '3386590702 2235'
