@@ -1,5 +1,9 @@
 fn glass_at(position: Int, weight: Ounces = 10) -> Standing { Standing { weight, position } }
 
+fn line_at(glasses: [(Int, Ounces)]) -> List<Standing> {
+  glasses.map(((position, weight)) => glass_at(position, weight))
+}
+
 test "on a dry and empty counter, a glass goes as far as it's pushed" {
   distance = each(0..=counter_length)
   expect slide([], each(4, 20), distance, []) == [distance]
@@ -66,48 +70,105 @@ test "a knocked glass's stop doesn't jump about from one push to the next" {
   expect List.filled_by(7, at => slide(line, 24, 59 + at, wet)[2]) == [56, 57, 57, 50, 50, 51, 51]
 }
 
-// This model has no ticks. A glass has a range in dry inches, and a wet inch uses up half of one.
+// A glass has a range in dry inches, and a wet inch uses up half of one.
 fn range_per_inch(wet: [Patch], mark: Int) -> F64 {
   if wet.any(patch => patch.first <= mark <= patch.last) { 0.5 } else { 1.0 }
 }
 
-// Where a glass stops, to a hundredth of an inch. A negative range is toward the fountain.
-fn coast(from: Int, range: F64, wet: [Patch]) -> F64 {
-  var position = F64(from), left = range.abs()
-  step = if range < 0.0 { -0.01 } else { 0.01 }
-  while left > 0.0 and position < 65.0 {
-    left -= 0.01 * range_per_inch(wet, (position + step / 2.0).round().to_int_clamped(-99, 99))
-    position += step
+// What follows is a slow model of exact motion, in inches. A glass's range is its speed squared.
+// It creeps up on anything that could happen, and never gets more than `creep` beyond it.
+const creep = 1e-9
+
+type Slider { weight: F64, position: F64, speed: F64 = 0.0, knocked_on_at: F64 = -99.0 }
+
+type Exact {
+  stops: List<F64>,
+  // Some glass was knocked from both sides within a thousandth of an inch, so no order is right.
+  had_knocks_together: Bool,
+}
+
+fn Slider.braking(self, wet: [Patch]) -> F64 {
+  range_per_inch(wet, @position.round().to_int() else panic("it's a number")) / 2.0
+}
+
+// The space between a glass and the one ahead of it, if that's still on the counter.
+fn space_ahead(line: [Slider], at: Size) -> F64? {
+  if at == 0 or line[at - 1].position > 64.5 { return none }
+  line[at - 1].position - line[at].position - 3.0
+}
+
+// A time in which no glass can stop, get onto another inch or reach another glass.
+fn safe_time(line: [Slider], wet: [Patch]) -> F64 {
+  var time = 1.0
+  for at, glass in line {
+    if glass.speed != 0.0 {
+      to_halfway = 0.5 - (glass.position - glass.position.round()) * glass.speed.sign()
+      time = min(time, (to_halfway + creep) / glass.speed.abs())
+      time = min(time, glass.speed.abs() / glass.braking(wet))
+    }
+
+    if space_ahead(line, at) is some(space) and (glass.speed != 0.0 or line[at - 1].speed != 0.0) {
+      // Braking can't add more than 1 to this in a unit of time.
+      closing = glass.speed - line[at - 1].speed
+      time = min(time, (closing * closing + 2.0 * (max(space, 0.0) + creep)).sqrt() - closing)
+    }
   }
 
-  position
+  time
+}
+
+fn farthest_knock(line: [Slider]) -> Size? {
+  for at, glass in line {
+    if space_ahead(line, at) is some(space) and space < creep / 100.0 {
+      if glass.speed - line[at - 1].speed > creep { return at }
+    }
+  }
+
+  none
+}
+
+fn exact_slide(standing: [Standing], weight: Ounces, push: Size, wet: [Patch]) -> Exact {
+  var line =
+    standing.map(glass => Slider { weight: F64(glass.weight), position: F64(glass.position) })
+  line.push(Slider { weight: F64(weight), position: 0.0, speed: F64(push).sqrt() })
+  var had_knocks_together = false
+
+  while line.any(glass => glass.speed != 0.0) {
+    if farthest_knock(line) is some(at) {
+      (back, front) = (line[at], line[at - 1])
+      impulse = 1.75 * (back.speed - front.speed) / (1.0 / back.weight + 1.0 / front.weight)
+      line[at].speed -= impulse / back.weight
+      line[at - 1].speed += impulse / front.weight
+      line[at - 1].knocked_on_at = front.position
+
+      if (back.position - back.knocked_on_at).abs() < 0.001
+          or (at > 1 and (front.position + 3.0 - line[at - 2].knocked_on_at).abs() < 0.001) {
+        had_knocks_together = true
+      }
+    } else {
+      time = safe_time(line, wet)
+      for edit glass in line {
+        speed = glass.speed.sign() * max(glass.speed.abs() - glass.braking(wet) * time, 0.0)
+        glass.position += (glass.speed + speed) / 2.0 * time
+        glass.speed = speed
+      }
+    }
+  }
+
+  Exact { stops: line.map(glass => min(glass.position, 65.0)), had_knocks_together }
+}
+
+// Within a thousandth of an inch of halfway, either inch will do.
+fn are_nearest(stops: [Int], exact: Exact) -> Bool {
+  List.filled_by(stops.size, at => (F64(stops[at]) - exact.stops[at]).abs()).all(off => off < 0.501)
+}
+
+fn expect_laws_of_motion(standing: [Standing], weight: Ounces, push: Size, wet: [Patch]) {
+  expect are_nearest(slide(standing, weight, push, wet), exact_slide(standing, weight, push, wet))
 }
 
 type Mark = Int where 15 <= it <= 64
 type Weight = Int where 5 <= it <= 25
-
-// A glass is pushed hard enough to hit one that stands at `target`.
-fn expect_laws_of_motion(target: Mark, front: Weight, push: Size, back: Weight, wet: [Patch]) {
-  contact = target - 3
-  var left = F64(push)
-  for mark in 0..contact {
-    left -= (range_per_inch(wet, mark) + range_per_inch(wet, mark + 1)) / 2.0
-  }
-
-  // These are shares of the speed at which they met, and a range goes by the square of the speed.
-  onward = 1.75 * F64(back) / F64(front + back)
-  stops = slide([glass_at(target, front)], back, push, wet)
-  for (stop, from, share) in [(stops[0], target, onward), (stops[1], contact, onward - 0.75)] {
-    range = left * share * share.abs()
-
-    // The real glass meets the water's edges and the other glass partway through a tick. That can
-    // cost 2.5 ticks' travel before the knock, and 1.5 after it. Then it's rounded to a whole inch.
-    tick_length = (F64(push) * 12.0 / 40_000.0).sqrt()
-    slack = tick_length * (2.5 * share * share + 1.5 * share.abs()) + 0.02
-    expect coast(from, range - slack, wet) - 0.5 <= F64(stop)
-    expect F64(stop) <= coast(from, range + slack, wet) + 0.5
-  }
-}
 
 test "two glasses stop where the laws of motion put them" (
   marks: [Mark; 4],
@@ -119,11 +180,11 @@ test "two glasses stop where the laws of motion put them" (
     Patch { first: marks[3], last: marks[3] + 3 },
   ]
 
-  expect_laws_of_motion(marks[0], front, min(marks[0] + marks[1] - 15, 73), back, wet)
+  expect_laws_of_motion([glass_at(marks[0], front)], back, min(marks[0] + marks[1] - 15, 73), wet)
 }
 
-test "a hard knock onto water, which magnifies a tick's error the most" {
-  expect_laws_of_motion(33, 5, 38, 25, [
+test "a hard knock onto water, which magnifies an error the most" {
+  expect_laws_of_motion([glass_at(33, 5)], 25, 38, [
     Patch { first: 50, last: 59 },
     Patch { first: 19, last: 22 },
   ])
@@ -136,6 +197,70 @@ fn patches(marks: [Mark; 4]) -> List<Patch> {
     Patch { first: near, last: near + 3 + marks[2] % 7 },
     Patch { first: far, last: far + 3 + marks[3] % 7 },
   ]
+}
+
+type Space = Int where 0 <= it <= 9
+data Placed { space: Space, weight: Weight }
+type Count = Int where 1 <= it <= 9
+
+// Stands glasses out from the line, with the given space before each, as far as there's room.
+fn spaced_out(glasses: [Placed]) -> List<Standing> {
+  var line = List<Standing>(), position = 12
+  for glass in glasses {
+    position += 3 + glass.space
+    if position <= 64 { line.insert(0, glass_at(position, glass.weight)) }
+  }
+
+  line
+}
+
+test "however many glasses are knocked, each stops on the inch nearest to exact motion" (
+  marks: [Mark; 4],
+  glasses: [Placed; 9],
+  count: Count,
+  weight: Weight,
+) {
+  (line, wet) = (spaced_out(glasses[..count]), patches(marks))
+  for push in 7..=73 {
+    exact = exact_slide(line, weight, push, wet)
+    expect exact.had_knocks_together or are_nearest(slide(line, weight, push, wet), exact)
+  }
+}
+
+test "knocks that come together are taken from the farthest first" {
+  weights = [each(5, 14, 25), each(5, 14, 25), each(5, 14, 25), each(5, 25)]
+  row = spaced_out(weights.map(weight => Placed { space: 0, weight }))
+  expect_laws_of_motion(row, each(8, 24), each(30, 51, 73), [])
+}
+
+test "glasses on water press on those that have left it" {
+  // Two glasses go on together, then three, and then two that are going back toward the fountain.
+  (line, weight, first, last) = each(
+    (line_at([(31, 8), (28, 25), (25, 5)]), 25, 22, 29),
+    (line_at([(35, 22), (32, 25), (29, 6)]), 24, 25, 34),
+    (line_at([(31, 5), (28, 25), (25, 15), (22, 6)]), 8, 21, 29),
+  )
+
+  for push in 40..=73 by 3 {
+    expect_laws_of_motion(line, weight, push, [Patch { first, last }])
+  }
+}
+
+test "a knocked glass that gets just halfway is put back, whichever way it was going" {
+  (back, is_on_water) = (each(5..=25), each(false, true))
+  wet: List<Patch> = if is_on_water { [Patch { first: 0, last: 64 }] } else { [] }
+  stretch = if is_on_water { 2 } else { 1 }
+  for front in 5..=25 {
+    for left in 1..=40 {
+      // They meet at 20 and 23. Each gets a share of that speed, and a range goes by its square.
+      stops = slide([glass_at(23, front)], back, 20 / stretch + left, wet)
+      whole = 4 * (back + front)
+      for (stop, from, share) in [(stops[0], 23, 7 * back), (stops[1], 20, 4 * back - 3 * front)] {
+        half_inches = (2 * stretch * left * share * share).ceil_div(whole * whole)
+        expect stop == min(from + share.sign() * (half_inches / 2), 65)
+      }
+    }
+  }
 }
 
 test "a lone glass stops just where counting the inches puts it" (marks: [Mark; 4]) {
