@@ -28,6 +28,12 @@ pub fn collide(weight_a: Ounces, speed_a: Int, weight_b: Ounces, speed_b: Int) -
   claim energy(weight_a, result.0) + energy(weight_b, result.1)
     <= energy(weight_a, speed_a) + energy(weight_b, speed_b)
 
+  // In fact it takes some away, which is why glasses can't go on colliding forever.
+  claim if speed_a != speed_b {
+    energy(weight_a, result.0) + energy(weight_b, result.1)
+      < energy(weight_a, speed_a) + energy(weight_b, speed_b)
+  }
+
   // The glass that was catching up no longer is.
   claim if speed_a >= speed_b { result.0 <= result.1 } else { result.0 >= result.1 }
 
@@ -66,6 +72,7 @@ proof fn exact_collision_loses_energy(
   spec divisor = 100 * (weight_a + weight_b)
   claim energy(weight_a, momentum - weight_b * parting)
       + energy(weight_b, momentum + weight_a * parting)
+      + (if speed_a == speed_b { 0 } else { 1 })
     <= (energy(weight_a, speed_a) + energy(weight_b, speed_b)) * divisor * divisor
 
   closing = speed_a - speed_b
