@@ -16,6 +16,8 @@
 13. A restart never changes where the water lies in either round.
 14. No tip or glass from before a restart counts after it.
 15. Without `--seed`, a restart keeps the water and draws new errors. With `--seed` it repeats both.
+16. Every glass stops on the inch nearest to where exact motion puts it, however many are knocked, within the two limits in README.md. That goes for real slides, for `aim` and for the shots that the computer weighs.
+17. At every level, the computer takes two seconds at most over a shot.
 
 ## Other rules
 - Both clerks slide from the same end. A contest is two rounds. The player opens the first, and the computer the second.
@@ -24,8 +26,8 @@
 - A push comes out up to 3 too hard or too soft, with the odds of the difference of two four-sided dice.
 - Two wet inches slow a glass as much as one dry inch, whichever way it's moving.
 - Glasses part at three quarters of the speed at which they met, so a light one can bounce back.
-- Glasses move in ticks, so a rare knock leaves one an inch or two from where exact motion would.
-- A glass stops on a whole inch, so the printed board is all that there is to know. A lone glass that gets just halfway to the next inch, as it often does after water, is put back.
+- A glass on water that keeps catching up one on the dry ends up pressing on it. They go on together, and share their drag by weight.
+- A glass stops on a whole inch, so the printed board is all that there is to know. One that gets just halfway to the next inch is put back the way that it came, so one that was bouncing toward the fountain gets the higher inch.
 - A glass is lost if it stops short of 15 inches or goes past 64. An empty glass is cleared at once.
 - After every slide, each customer eats one scoop from the nearest glass within 5 inches. They go in order from the fountain, and a tie goes to the glass that was slid first.
 - Normal, the default level, picks the shot with the best average lead in tips, looking up to two more servings ahead. It doesn't foresee the player's reply.

@@ -31,6 +31,13 @@ A sliding contest along a soda counter, played against the computer in a termina
 
 A restart keeps the level, and each round's wet patches. With `--seed` the errors come again too. Without it they're new, so that you can't learn them by restarting.
 
+## Where glasses stop
+
+Every glass stops on the inch nearest to where exact motion puts it, however many are knocked. There are two limits:
+
+- A glass that gets just halfway to the next inch is put back. Otherwise, within a thousandth of an inch of halfway, it may stop on either inch.
+- Knocks that come together, as in a row of touching glasses, or within a thousandth of an inch's travel, have no one right order. Of those that come at the same moment, the farthest from the fountain is taken first.
+
 ## Levels
 
 | Level | The computer |
@@ -44,11 +51,11 @@ A level only changes which shots the computer chooses. Its hand is always as uns
 ## What's proved
 
 **The glasses**
-- Glasses on the counter never overlap or pass through each other, at any moment of a slide.
+- Glasses on the counter never overlap or pass through each other, at any step of a slide.
 - A glass that stops between the line and the end stays where it stopped. Any other is lost.
 - A collision never adds energy, even by rounding, and no slide goes on forever.
 - A collision passes motion on, wherever it is in the line. Apart from rounding, momentum is kept, and the glasses part at three quarters of the speed at which they met.
-- Water halves the drag on a glass, whichever way it's moving.
+- Water halves the drag on a glass, whichever way it's moving. Only glasses that are touching and moving together may share their drag.
 
 **The tips**
 - After each slide, every customer gets one turn to eat, in order. They eat from the nearest glass if it's in reach, and otherwise not at all. A tie goes to the glass that was slid first.
@@ -83,7 +90,7 @@ A level only changes which shots the computer chooses. Its hand is always as uns
 
 ## What's only tested
 
-- How far glasses slide and are knocked. One glass is compared with a count of the inches, two with a model of the laws of motion, and longer lines with a few examples. A rare knock down a line is several inches out: see REVIEWS.md.
+- That each glass stops on the inch nearest to exact motion. That takes each step of a slide to end just when a glass stops, meets another, crosses the water's edge or falls, and glasses that press on each other to share their drag by weight. Lines of up to ten are compared with a slow model of exact motion. A lone glass and a single knock are also worked out exactly, to check that just halfway is put back.
 - That eating makes a glass lighter, and that a lone glass is never knocked less far for being lighter, or for being hit harder.
 - Where the wet patches lie, that they're new in each round, and that neither they nor earlier errors give away a coming error. That last test looks for simple correlations: the generator isn't made to keep a secret from someone who sets out to recover the seed.
 - That a contest is two rounds of ten slides, and who opens each.

@@ -79,7 +79,7 @@ test "one cent decides the contest either way, and equal tips are a draw" with s
   // In each of these, one of the two rounds alone would give another verdict.
   (seed, lead, verdict) = each(
     (13, 1, "Closing time. Your tip jar is fuller: you win!\n{try_hard}"),
-    (8, 0, "Closing time. It's a draw, so you split a banana split."),
+    (2, 0, "Closing time. It's a draw, so you split a banana split."),
     (19, -1, "Closing time. The computer wins, and you wash the glasses.\n{try_easy}"),
   )
 

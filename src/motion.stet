@@ -1,4 +1,7 @@
-// Slides weights along the counter, a tick at a time, until they've all stopped.
+// Slides weights along the counter until they've all stopped.
+//
+// Drag is steady from one event to the next, so the glasses get there in a single step. An event is
+// a glass stopping, meeting another, crossing the edge of the water or falling off the end.
 //
 // Positions are those of a glass's middle, measured from the fountain. Every list of glasses is in
 // the order that they were slid, so the farthest comes first.
@@ -8,18 +11,37 @@ import ./collision { Ounces, collide, energy, passes_motion_on }
 pub const counter_length = 64
 pub const glass_width = 3
 
-// A moving glass is tracked in fine units, and its speed is in those units per tick.
-const inch = 40_000
+// A moving glass is tracked in fine units, and its speed is in those units per beat. Whole numbers
+// keep the claims exact. They have to be this fine, because a line of knocks magnifies any error.
+const inch = 1 << 44
+const ticks_per_beat = 1 << 44
+type Ticks = Int where it >= 1
 
-// The speed that a glass loses in each tick.
-const dry_drag = 6
-const wet_drag = 3
+// The speed that a glass loses in a beat.
+const dry_drag = 2 * inch
+const wet_drag = inch
+type Drag = Int where wet_drag <= it <= dry_drag
+
+// A glass has to get this far beyond halfway to count as on the next inch. That's far more than
+// rounding can add, so one that gets just halfway is always put back.
+const hair = inch / 100_000_000
+
+// Two glasses move together once the gap and the difference in their speeds are no more than this.
+// Much less, and rounding would keep them bouncing.
+const slack = inch / 1_000_000
 
 // A wet patch covers the inch marks from `first` to `last`, including both.
 pub data Patch { first: Int, last: Int }
 
 pub data Standing { weight: Ounces, position: Int }
-type Body { weight: Ounces, position: Int, speed: Int }
+
+type Body {
+  weight: Ounces,
+  position: Int,
+  speed: Int,
+  mark: Int,  // The inch that it's put on if it stops here.
+}
+  claim -inch / 2 - hair <= @position - @mark * inch < inch / 2 + hair
 
 pub fn is_wet(wet: [Patch], position: Int) -> Bool {
   wet.any(patch => patch.first <= position <= patch.last)
@@ -45,19 +67,29 @@ pub fn slide(standing: [Standing], weight: Ounces, distance: Size, wet: [Patch])
   }
 
   // Every glass is slowed by the counter as it is, with all of its water.
-  claim before slow_down(_, _, water) { water == wet }
+  claim before coast(line, drags, _) { last drags_on(line, wet) returned drags }
 
-  var bodies =
-    standing.map(glass => Body { weight: glass.weight, position: glass.position * inch, speed: 0 })
-  bodies.push(Body { weight, position: 0, speed: (2 * dry_drag * distance * inch).isqrt() })
+  // Only glasses that meet are knocked, and none moves on until they all have been.
+  claim before knock(line, behind) { are_meeting(line, behind) }
+  claim before coast(line, _, _) {
+    every behind in 0..line.size { not are_meeting(line, behind) }
+  }
+
+  var bodies = standing.map(glass => Body.on(glass.position, glass.weight))
+  bodies.push(Body { ..Body.on(0, weight), speed: speed_to_go(distance) })
 
   while bodies.any(body => body.speed != 0) {
     decreases total_energy(bodies)
 
-    tick(edit bodies, wet)
+    if next_knock(bodies) is some(behind) {
+      knock(edit bodies, behind)
+    } else {
+      drags = drags_on(bodies, wet)
+      coast(edit bodies, drags, ticks_to_next_event(bodies, drags, wet))
+    }
   }
 
-  bodies.map(body => nearest_inch(body.position))
+  bodies.map(body => body.mark)
 }
 
 // No glass overlaps or has passed one that was slid before it and is still on the counter.
@@ -65,137 +97,259 @@ spec fn are_in_line(bodies: [Body]) -> Bool {
   every behind in 0..bodies.size {
     every ahead in 0..behind {
       bodies[ahead].has_fallen()
-        or bodies[behind].position + glass_width * inch <= bodies[ahead].position
+        or (bodies[behind].position + glass_width * inch <= bodies[ahead].position
+          and bodies[behind].mark + glass_width <= bodies[ahead].mark)
     }
   }
+}
+
+// This glass touches the one ahead of it, and they're closing: a glass can push, but not pull.
+spec fn are_meeting(bodies: [Body], behind: Int) -> Bool {
+  0 < behind < bodies.size
+    and not bodies[behind - 1].has_fallen()
+    and bodies[behind].position + glass_width * inch == bodies[behind - 1].position
+    and bodies[behind].speed > bodies[behind - 1].speed
 }
 
 spec fn total_energy(bodies: [Body]) -> Int { bodies.sum(body => energy(body.weight, body.speed)) }
 
 fn nearest_inch(position: Int) -> Int { (position + inch / 2).floor_div(inch) }
 
-fn Body.has_fallen(self) -> Bool { @position >= counter_length * inch + inch / 2 }
+fn Body.on(mark: Int, weight: Ounces) -> Body {
+  Body { weight, position: mark * inch, speed: 0, mark }
+}
 
-fn tick(edit bodies: [Body], wet: [Patch]) {
-  proved require are_in_line(bodies)
+fn Body.has_fallen(self) -> Bool { @mark > counter_length }
+
+fn speed_to_go(dry_inches: Size) -> Int {
+  (2.0 * F64(dry_drag) * F64(dry_inches * inch)).sqrt().to_int() else panic("the speed fits")
+}
+
+// Where a glass would touch the one ahead of it, if that's on the counter.
+fn farthest_place(bodies: [Body], at: Size) -> Int? {
+  proved require at < bodies.size
+
+  if at == 0 or bodies[at - 1].has_fallen() { return none }
+  bodies[at - 1].position - glass_width * inch
+}
+
+fn gap_ahead(bodies: [Body], at: Size) -> Int? {
+  proved require at < bodies.size
+
+  (try farthest_place(bodies, at)) - bodies[at].position
+}
+
+// Returns the glass that's behind in the knock. Of knocks that come together, it's the farthest.
+fn next_knock(bodies: [Body]) -> Size? {
+  claim match result {
+    some(behind) => are_meeting(bodies, behind)
+    none => every behind in 0..bodies.size { not are_meeting(bodies, behind) }
+  }
+
+  for at in 1..bodies.size {
+    if gap_ahead(bodies, at) == 0 and bodies[at].speed > bodies[at - 1].speed { return at }
+  }
+
+  none
+}
+
+fn knock(edit bodies: [Body], behind: Size) {
+  proved require are_meeting(bodies, behind)
+  claim total_energy(bodies) < total_energy(old bodies)
+
+  // Only their speeds change, and no other glass feels it.
+  spec ahead = behind - 1
+  claim every at, body in old bodies {
+    bodies[at]
+      == if at == behind or at == ahead { Body { ..body, speed: bodies[at].speed } } else { body }
+  }
+
+  // Wherever they are in the line, they collide by their own weights and speeds, and stop closing.
+  spec a = (old bodies)[behind]
+  spec b = (old bodies)[ahead]
+  claim passes_motion_on(
+    a.weight,
+    a.speed,
+    bodies[behind].speed,
+    b.weight,
+    b.speed,
+    bodies[ahead].speed,
+  )
+  claim bodies[behind].speed <= bodies[ahead].speed
+
+  (back, front) = (bodies[behind], bodies[behind - 1])
+  (back_speed, front_speed) = collide(back.weight, back.speed, front.weight, front.speed)
+  bodies[behind].speed = back_speed
+  bodies[behind - 1].speed = front_speed
+}
+
+// Whether a glass and the one ahead of it are touching, and going the same way at the same speed.
+fn move_together(bodies: [Body], behind: Size) -> Bool {
+  behind < bodies.size
+    and gap_ahead(bodies, behind) is some(gap)
+    and gap <= slack
+    and (bodies[behind].speed - bodies[behind - 1].speed).abs() <= slack
+    and bodies[behind].speed.sign() * bodies[behind - 1].speed.sign() == 1
+}
+
+// A glass on water that follows one onto the dry keeps catching it up, in ever smaller bounces that
+// have no last one. Once they've died away it presses on that glass, and the two share their drag.
+fn drags_on(bodies: [Body], wet: [Patch]) -> List<Drag> {
+  claim only_shared_together(bodies, wet, result)
+
+  var drags = bodies.map(body => body.own_drag(wet))
+  for last in 1..bodies.size {
+    invariant only_shared_together(bodies, wet, drags)
+
+    // The glasses from `first` to `last` share a drag, and take in the next if they'd overtake it.
+    var first = last, weight = bodies[last].weight
+    while move_together(bodies, first)
+        and (drags[first - 1] - drags[first]) * bodies[last].speed.sign() > 0 {
+      invariant only_shared_together(bodies, wet, drags)
+      invariant first <= last and every at in first + 1..last + 1 { move_together(bodies, at) }
+
+      first -= 1
+      shared = average(drags[first], bodies[first].weight, drags[last], weight)
+      weight += bodies[first].weight
+      drags[first..last + 1].fill(shared)
+    }
+  }
+
+  drags
+}
+
+// Water halves the drag, in either direction, on every glass that isn't moving with another.
+spec fn only_shared_together(bodies: [Body], wet: [Patch], drags: [Drag]) -> Bool {
+  drags.size == bodies.size and every at, body in bodies {
+    move_together(bodies, at)
+      or move_together(bodies, at + 1)
+      or drags[at] == if is_on_water(body, wet) { dry_drag / 2 } else { dry_drag }
+  }
+}
+
+spec fn is_on_water(body: Body, wet: [Patch]) -> Bool {
+  any patch in wet {
+    patch.first * inch - inch / 2 <= body.position < patch.last * inch + inch / 2
+  }
+}
+
+fn Body.own_drag(self, wet: [Patch]) -> Drag {
+  if is_wet(wet, nearest_inch(@position)) { wet_drag } else { dry_drag }
+}
+
+fn average(a: Drag, weight_a: Ounces, b: Drag, weight_b: Ounces) -> Drag {
+  (a * weight_a + b * weight_b) / (weight_a + weight_b)
+}
+
+// The claims hold for a step of any length. This is what makes the motion exact, and it's tested.
+fn ticks_to_next_event(bodies: [Body], drags: [Drag], wet: [Patch]) -> Ticks {
+  proved require drags.size == bodies.size
+
+  var beats = F64.infinity()
+  for at, body in bodies {
+    if body.speed != 0 {
+      beats = min(beats, body.beats_to_edge_or_stop(drags[at], wet))
+    }
+
+    if gap_ahead(bodies, at) is some(gap) {
+      front = bodies[at - 1]
+      braking = body.speed.sign() * drags[at] - front.speed.sign() * drags[at - 1]
+      beats = min(beats, beats_to_cover(gap, body.speed - front.speed, braking))
+    }
+  }
+
+  (beats * F64(ticks_per_beat)).ceil().to_int(low: 1) else panic("a moving glass will stop")
+}
+
+fn Body.beats_to_edge_or_stop(self, drag: Drag, wet: [Patch]) -> F64 {
+  brink = counter_length * inch + inch / 2 + hair
+  var beats = min(F64(@speed.abs()) / F64(drag), @beats_to_cross(brink, drag))
+  for patch in wet {
+    beats = min(beats, @beats_to_cross(patch.first * inch - inch / 2, drag))
+    beats = min(beats, @beats_to_cross(patch.last * inch + inch / 2, drag))
+  }
+
+  beats
+}
+
+fn Body.beats_to_cross(self, edge: Int, drag: Drag) -> F64 {
+  if (@position < edge) != (@speed > 0) { return F64.infinity() }
+  beats_to_cover((edge - @position).abs(), @speed.abs(), drag)
+}
+
+// When a gap is closed, if it ever is, at a speed that drops by `braking` in each beat. A negative
+// speed widens the gap.
+fn beats_to_cover(gap: Int, speed: Int, braking: Int) -> F64 {
+  if speed <= 0 and braking >= 0 { return F64.infinity() }
+
+  // Each of two glasses' travel is rounded, so it takes this much to be sure of getting there.
+  distance = F64(gap + 2)
+  start = F64(speed)
+  end_squared = start * start - 2.0 * F64(braking) * distance
+  if end_squared < 0.0 { return F64.infinity() }
+
+  // These are equal, but each would lose its precision in the other's case.
+  end = end_squared.sqrt()
+  if speed > 0 { 2.0 * distance / (start + end) } else { (start - end) / F64(braking) }
+}
+
+// Slows and moves every glass.
+fn coast(edit bodies: [Body], drags: [Drag], ticks: Ticks) {
+  proved require drags.size == bodies.size and are_in_line(bodies)
   claim are_in_line(bodies)
   claim if (old bodies).any(body => body.speed != 0) {
     total_energy(bodies) < total_energy(old bodies)
   }
 
-  // In one tick, no glass is slowed or moved twice, or moved without being slowed.
-  claim before slow_down(_, slowed, _) { not slow_down(at: slowed) called }
-  claim before advance(_, moved) {
-    slow_down(at: moved) called and not advance(at: moved) called
+  // Each glass is slowed and moved just once, and only the one ahead can hold it up.
+  claim every at, body in old bodies {
+    has_coasted(body, bodies[at], drags[at], ticks, farthest_place(bodies, at))
   }
 
   for at in 0..bodies.size {
-    invariant every later in at..bodies.size {
-      not slow_down(at: later) called and not advance(at: later) called
+    invariant bodies[at..] == (old bodies)[at..] and are_in_line(bodies[..at])
+    invariant every done in 0..at {
+      has_coasted(
+        (old bodies)[done],
+        bodies[done],
+        drags[done],
+        ticks,
+        farthest_place(bodies, done),
+      )
     }
 
     invariant total_energy(bodies) < total_energy(old bodies)
-      or (bodies == old bodies and every done in 0..at { bodies[done].speed == 0 })
+      or (total_energy(bodies) == total_energy(old bodies)
+        and every done in 0..at { (old bodies)[done].speed == 0 })
 
-    if bodies[at].speed == 0 { continue }
-    slow_down(edit bodies, at, wet)
-    if not bodies[at].has_fallen() { advance(edit bodies, at) }
+    limit = farthest_place(bodies, at)
+    bodies[at].coast(drags[at], ticks, limit)
   }
 }
 
-fn slow_down(edit bodies: [Body], at: Size, wet: [Patch]) {
-  proved require at < bodies.size and bodies[at].speed != 0 and are_in_line(bodies)
-  claim are_in_line(bodies)
-  claim total_energy(bodies) < total_energy(old bodies)
-
-  // Water halves the drag, for every glass and in either direction. Drag never turns a glass round.
-  spec body = (old bodies)[at]
-  spec is_on_water = any patch in wet {
-    patch.first * inch - inch / 2 <= body.position < patch.last * inch + inch / 2
-  }
-
-  claim bodies[at].speed
-    == body.speed.sign()
-      * max(body.speed.abs() - if is_on_water { dry_drag / 2 } else { dry_drag }, 0)
-
-  speed = bodies[at].speed
-  drag = if is_wet(wet, nearest_inch(bodies[at].position)) { wet_drag } else { dry_drag }
-  bodies[at].speed = if speed > 0 { max(speed - drag, 0) } else { min(speed + drag, 0) }
+// Drag never turns a glass round. It goes at the average of its speeds, unless it's held or fallen.
+spec fn has_coasted(from: Body, to: Body, drag: Int, ticks: Int, limit: Int?) -> Bool {
+  unheld = from.position + (from.speed + to.speed) * ticks / ticks_per_beat / 2
+  to.weight == from.weight
+    and to.speed == from.speed.sign() * max(from.speed.abs() - drag * ticks / ticks_per_beat, 0)
+    and to.position
+      == if from.has_fallen() { from.position } else { min(unheld, limit else unheld) }
+    // Its mark only changes once it's more than a hair past halfway.
+    and (to.mark <= from.mark or to.position >= to.mark * inch - inch / 2 + hair)
+    and (to.mark >= from.mark or to.position < to.mark * inch + inch / 2 - hair)
 }
 
-// Moves one glass by its speed, or else up to the neighbor that's in its way, which it then hits.
-fn advance(edit bodies: [Body], at: Size) {
-  proved require at < bodies.size and not bodies[at].has_fallen() and are_in_line(bodies)
-  claim are_in_line(bodies)
-  claim total_energy(bodies) <= total_energy(old bodies)
+// A step to a meeting goes a trifle too far, so a glass is held at the `limit` where it touches.
+fn Body.coast(edit self, drag: Drag, ticks: Ticks, limit: Int?) {
+  claim has_coasted(old self, self, drag, ticks, limit)
 
-  // Only a knock holds a glass up or changes a speed, and only glasses that touch are knocked.
-  claim knock called or every other, body in old bodies {
-    bodies[other]
-      == if other == at { Body { ..body, position: body.position + body.speed } } else { body }
-  }
+  start = @speed
+  @speed = start.sign() * max(start.abs() - over(ticks, drag), 0)
+  if @has_fallen() { return }
 
-  claim before knock(line, behind, ahead) {
-    (behind == at or ahead == at)
-      and line[behind].position + glass_width * inch == line[ahead].position
-  }
-
-  // There's one knock at most, and it alone decides the new speeds.
-  claim knock.calls.size <= 1
-  claim before knock(line, _, _) {
-    every other, body in old bodies {
-      line[other] == if other == at { Body { ..body, position: line[at].position } } else { body }
-    }
-  }
-
-  claim every knock(line, _, _) returned _ { bodies == line }
-
-  target = bodies[at].position + bodies[at].speed
-  width = glass_width * inch
-  if at > 0 and not bodies[at - 1].has_fallen() and target + width > bodies[at - 1].position {
-    bodies[at].position = bodies[at - 1].position - width
-    knock(edit bodies, at, at - 1)
-  } else if at + 1 < bodies.size and target - width < bodies[at + 1].position {
-    bodies[at].position = bodies[at + 1].position + width
-    knock(edit bodies, at + 1, at)
-  } else {
-    bodies[at].position = target
-  }
+  unheld = @position + over(ticks, start + @speed) / 2
+  @position = min(unheld, limit else unheld)
+  @mark = @mark.clamp(nearest_inch(@position - hair), nearest_inch(@position + hair))
 }
 
-// Collides two glasses that touch, unless they're already parting: a glass can push, but not pull.
-fn knock(edit bodies: [Body], behind: Size, ahead: Size) {
-  proved require ahead < behind < bodies.size
-  claim total_energy(bodies) <= total_energy(old bodies)
-  claim every at in 0..bodies.size { bodies[at].position == (old bodies)[at].position }
-
-  // They're left parting or level, and no other glass feels it.
-  claim bodies[behind].speed <= bodies[ahead].speed
-  claim every at in 0..bodies.size {
-    at == behind or at == ahead or bodies[at] == (old bodies)[at]
-  }
-
-  // Wherever they are in the line, two that were closing collide by their own weights and speeds.
-  spec a = (old bodies)[behind]
-  spec b = (old bodies)[ahead]
-  claim every at in 0..bodies.size { bodies[at].weight == (old bodies)[at].weight }
-  claim if a.speed > b.speed {
-    passes_motion_on(
-      a.weight,
-      a.speed,
-      bodies[behind].speed,
-      b.weight,
-      b.speed,
-      bodies[ahead].speed,
-    )
-  } else {
-    bodies == old bodies
-  }
-
-  (back, front) = (bodies[behind], bodies[ahead])
-  if back.speed <= front.speed { return }
-
-  (back_speed, front_speed) = collide(back.weight, back.speed, front.weight, front.speed)
-  bodies[behind].speed = back_speed
-  bodies[ahead].speed = front_speed
-}
+fn over(ticks: Ticks, per_beat: Int) -> Int { Int(i128(per_beat) * ticks / ticks_per_beat) }

@@ -38,12 +38,10 @@ test "water is as fast for a glass that bounces back, or that's knocked onto it"
 }
 
 test "a glass that bounces back knocks the one behind it" {
-  var bodies: List<Body> = [
-    Body { weight: 10, position: 30 * inch, speed: -800 },
-    Body { weight: 10, position: 27 * inch, speed: 0 },
-  ]
+  var bodies: List<Body> = [Body { ..Body.on(30, 10), speed: -800 }, Body.on(27, 10)]
 
-  advance(edit bodies, 0)
+  expect next_knock(bodies) == 1
+  knock(edit bodies, 1)
   expect bodies.map(body => body.speed) == [-100, -700]
 }
 
@@ -52,7 +50,7 @@ test "a glass that has fallen is out of the way of the next" {
 }
 
 test "a glass isn't pulled along by one that's moving away from it" {
-  // The light glass holds the middle one up for a tick, while the new glass still touches it.
+  // The middle glass knocks the light one, while the new glass still touches it.
   in_a_line = slide([glass_at(33, weight: 4), glass_at(30, weight: 20)], 20, 57, [])
   alone = slide([glass_at(30, weight: 20)], 20, 57, [])
   expect in_a_line[2] == alone[1]

@@ -10,9 +10,10 @@ test "a turn tells of the push, each glass that moved and each tip" {
     """
   expect tell(round.play(Shot { kind: :mug, push: 70 }, 0)) == """
     The computer pushes the mug at 70, and it comes out just right.
-      The computer's mug stops at 50.
+      The computer's mug stops at 51.
       Your boat takes a knock and sails off the end with 5 scoops. Crash!
       Dot eats from the computer's mug, and tips 4c.
+      Earl eats from the computer's mug, and tips 5c.
     """
 }
 

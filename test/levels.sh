@@ -12,27 +12,27 @@ check() {
 
 check '--seed 7' \
   'boat 44,parfait 36,tulip 50,mug 28,dish 28,boat 28,parfait 44,tulip 28,mug 36,dish 28' \
-  'm 56,b 37,t 66,p 51,d 31,b 45,m 22,d 10,t 10,p 10' '2387196812 19813'
+  'm 55,p 40,b 69,t 62,d 24,b 45,m 22,d 10,t 10,p 10' '1333212414 19680'
 
 check '--seed 2 --level easy' \
   'boat 28,parfait 28,tulip 28,mug 44,dish 36,boat 44,parfait 44,tulip 36,mug 28,dish 36' \
-  'b 50,p 50,t 51,m 54,d 50,b 44,p 44,t 45,m 49,d 49' '3973439331 22478'
+  'b 50,p 50,t 51,m 54,d 50,b 44,p 44,t 45,m 49,d 49' '2510739933 22539'
 
 check '--seed 7 --level hard' \
   'dish 48,mug 55,tulip 51,parfait 69,boat 10,level easy,level,mug 55,dish 56,boat 66,tulip 33,parfait 66' \
-  'm 47,t 63,b 19,p 45,d 63,m 44,t 67,b 19,d 18,p 23' '2240837177 20232'
+  'm 47,t 62,b 19,p 50,d 54,m 44,t 67,b 19,d 18,p 23' '1440782396 20150'
 
 check '--seed 23 --level easy' \
   'level hard,dish 47,mug 60,tulip 37,parfait 41,boat 62,mug 61,tulip 70,boat 68,dish 10,parfait 10' \
-  'm 46,t 66,p 45,d 30,b 22,m 19,d 17,t 13,p 69,b 66' '61747881 19472'
+  'm 46,t 66,b 40,p 28,d 51,m 19,b 62,p 20,t 55,d 60' '3645912441 20581'
 
 check '--seed 1 --level easy' \
   'mug 46,dish 26,tulip 41,boat 40,parfait 60,mug 16,boat 11,tulip 37,dish 54,parfait 27' \
-  'b 40,p 40,t 47,m 49,d 40,b 47,p 47,t 47,m 51,d 51' '1792526386 20594'
+  'b 40,p 40,t 47,m 49,d 40,b 47,p 47,t 47,m 51,d 51' '703788539 20778'
 
 check '--seed 3' \
   'level,level expert,level hard now,l hard,level e,l,LEVEL H,boat 36,level easy,level hard,level 3,level,quit' \
-  'p 67' '325861974 4312'
+  't 70' '1743831916 4305'
 
 # Knocks down a line, in a real slide and in aim.
 check '--seed 2671 --level easy' \
