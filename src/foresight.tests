@@ -88,6 +88,14 @@ test "a glass is thrown away if it's lost at either end without moving another" 
   expect throws_away(counter, dish, 15) and not throws_away(counter, dish, 20)
 }
 
+test "it doesn't give up its dish just to nudge a glass that nobody can reach" {
+  var round = Round(:player, [Patch { first: 21, last: 24 }, Patch { first: 44, last: 52 }])
+  _ = round.play(Shot { kind: :mug, push: 47 }, 1)
+  _ = round.play(Shot { kind: :mug, push: 56 }, -1)
+  _ = round.play(Shot { kind: :parfait, push: 15 }, 2)
+  expect best_shot(round) == Shot { kind: :boat, push: 34 }
+}
+
 test "the best reply may be one that loses tips" {
   // The mug by the line shields the boat from anything that a dish can do.
   var counter = Counter([])

@@ -46,3 +46,25 @@ check '--seed 668' \
 check '--seed 2470' \
   'aim tulip 30,aim boat 44,aim dish 60,quit' \
   '' '3386590702 2235'
+
+# Hard keeps its glass, gives it up for one of the player's or for a tip, and has no choice.
+check '--seed 154 --level hard' \
+  'mug 47,parfait 15' \
+  'm 56,b 34' '1385131134 4457'
+
+check '--seed 18 --level hard' \
+  'mug 17' \
+  'm 68' '4026976288 2596'
+
+check '--seed 61 --level hard' \
+  'dish 44,mug 10' \
+  'm 19,d 30' '3073184311 4113'
+
+check '--seed 52 --level hard' \
+  'tulip 13,boat 64' \
+  'm 19,d 16' '1335142806 4263'
+
+# A whole contest at hard.
+check '--seed 1 --level hard' \
+  'dish 40,mug 59,tulip 10,boat 65,parfait 70,mug 58,boat 48,dish 52,tulip 39,parfait 39' \
+  'm 19,b 61,t 63,p 37,d 63,m 39,b 23,d 60,t 31,p 48' '3179676959 20200'
