@@ -5,13 +5,25 @@ import ./counter { Counter }
 import ./customer { serve, tips }
 import ./hand { max_wobble, wobbles }
 import ./round { Push, Round, Shot, max_push, min_push }
-import ./sundae { Sundae }
+import ./sundae { Clerk, Sundae }
 
 // A shot, with its outcomes added up over the hand's equally likely errors.
 data Weighed { sundae: Sundae, push: Push, worth: Int }
 
 pub fn best_shot(round: Round) -> Shot {
   claim round.can_slide(result.kind)
+
+  // If any shot keeps its glass or wins something, so does this one, and it's worth no less.
+  claim any chosen in round.tray(round.clerk) {
+    chosen.kind == result.kind and every other in round.tray(round.clerk) {
+      every push: Push {
+        if not loses_for_nothing(round.counter, other, push) {
+          not loses_for_nothing(round.counter, chosen, result.push)
+            and worth(round, other, push) <= worth(round, chosen, result.push)
+        }
+      }
+    }
+  }
 
   // If any shot keeps from throwing its glass away, so does this one, and it's worth no less.
   claim any chosen in round.tray(round.clerk) {
@@ -140,8 +152,24 @@ fn best_reply(counter: Counter, tray: [Sundae]) -> Int {
 // Returns the lead that a slide gives its glass's owner in one serving, and the counter after that.
 fn try_slide(take counter: Counter, sundae: Sundae, distance: Size) -> (Int, Counter) {
   _ = counter.slide(sundae, distance)
+  lead = lead_from_serving(edit counter, sundae.owner)
+  (lead, counter)
+}
+
+fn lead_from_serving(edit counter: Counter, clerk: Clerk) -> Int {
   bites = serve(edit counter)
-  (tips(bites, sundae.owner) - tips(bites, sundae.owner.rival()), counter)
+  tips(bites, clerk) - tips(bites, clerk.rival())
+}
+
+// Whether a push that came out just right would lose its glass, with no glass of the rival's lost
+// too, and with no more lead from the next serving than the counter would have given anyway.
+fn loses_for_nothing(take counter: Counter, sundae: Sundae, push: Push) -> Bool {
+  var as_it_stood = copy counter
+  lost = counter.slide(sundae, push).filter(move => move.fate() != :stands)
+  lost.any(move => move.sundae == sundae)
+    and lost.all(move => move.sundae.owner == sundae.owner)
+    and lead_from_serving(edit counter, sundae.owner)
+      <= lead_from_serving(edit as_it_stood, sundae.owner)
 }
 
 // Whether a push that came out just right would lose its glass, and move no other.

@@ -52,13 +52,30 @@ fn plain_worth(round: Round, shot: Shot) -> Int {
 }
 
 fn is_wasted(take round: Round, shot: Shot) -> Bool {
+  var untouched = copy round.counter
+  bites = serve(edit untouched)
+  turn = round.play(shot, 0)
+  owners_of_lost =
+    turn.moves.filter(move => move.to < 15 or move.to > 64).map(move => move.sundae.owner)
+  keeps_its_glass = turn.moves.any(move => move.from == 0 and 15 <= move.to <= 64)
+  gains = lead_in(turn) > lead_in(Turn { ..turn, bites })
+  not (keeps_its_glass or owners_of_lost.has(turn.clerk.rival()) or gains)
+}
+
+fn is_lost_and_moves_nothing(take round: Round, shot: Shot) -> Bool {
   round.play(shot, 0).moves.all(move => {
     if move.from == 0 { move.to < 15 or move.to > 64 } else { move.to == move.from }
   })
 }
 
 fn plain_best_shot(round: Round) -> Shot {
-  shots = all_shots(round).filter(shot => not is_wasted(round, shot))
+  var shots = all_shots(round).filter(shot => not is_wasted(round, shot))
+  if shots.is_empty() {
+    shots = all_shots(round).filter(shot => not is_lost_and_moves_nothing(round, shot))
+  }
+
+  if shots.is_empty() { shots = all_shots(round) }
+
   worths = shots.map(shot => plain_worth(round, shot))
   shots[
     worths.find_where(worth => worths.all(other => other <= worth)) else panic("there's a shot")
@@ -76,6 +93,29 @@ test "it takes the plain version's shot late in a round" {
 test "on any round's last slide, only that serving counts" (pushes: [Push; 9]) {
   round = round_after(pushes)
   expect best_shot(round) == plain_best_shot(round)
+}
+
+// A glass that stops just past the line is what tempts it, or forces it, to lose one.
+type ToTheLine = Int where 15 <= it <= 20
+
+test "on a last slide with a glass by the line, it takes the plain version's shot" (
+  pushes: [Push; 8],
+  blocking: ToTheLine,
+) {
+  round = round_after(pushes[..] + [blocking])
+  expect best_shot(round) == plain_best_shot(round)
+}
+
+type Pushes = List<Push> where it.size <= 8
+
+test "at any turn, it never loses a glass for nothing while it has another shot" (
+  pushes: Pushes,
+  blocking: ToTheLine,
+) {
+  set_time_limit(120s)
+  round = round_after(pushes + [blocking])
+  expect not is_wasted(round, best_shot(round))
+    or all_shots(round).all(shot => is_wasted(round, shot))
 }
 
 test "a glass is thrown away if it's lost at either end without moving another" {
