@@ -17,7 +17,8 @@
 14. No tip or glass from before a restart counts after it.
 15. Without `--seed`, a restart keeps the water and draws new errors. With `--seed` it repeats both.
 16. Every glass stops on the inch nearest to where exact motion puts it, however many are knocked, within the two limits in README.md. That goes for real slides, for `aim` and for the shots that the computer weighs.
-17. At every level, the computer takes two seconds at most over a shot.
+17. Hard never chooses to lose a glass for nothing while it has a shot that keeps the glass or wins something.
+18. At every level, the computer takes two seconds at most over a shot.
 
 ## Other rules
 - Both clerks slide from the same end. A contest is two rounds. The player opens the first, and the computer the second.
@@ -33,7 +34,8 @@
 - Normal, the default level, picks the shot with the best average lead in tips, looking up to two more servings ahead. It doesn't foresee the player's reply.
 - Easy picks the shot that normal would if the counter were bare, with the same water and trays.
 - Hard takes its lead from the one serving after its slide, less the best average lead that the player could then get from the one serving after theirs, and picks the shot for which that's best on average. The supposed reply may be any shot, and is chosen knowing hard's error but not its own. A round's last slide has no reply.
-- Hard leaves out any shot that, coming out just right, would lose its own glass and leave every other on the inch where it stood. If that ever left it no shot, it would take the best of them, since it has to slide.
+- Hard leaves out any shot that, coming out just right, would lose the glass that it slides and win nothing by it. It wins something if one of the player's glasses is lost too, at either end, or if its lead from the one serving after the slide is greater than a serving would give it on the counter as it stood. A glass that's eaten empty isn't lost.
+- If that leaves hard no shot, it leaves out only those that would also leave every other glass on the inch where it stood. If even that left it none, it would take the best of them, since it has to slide.
 - Among equal shots, every level takes the glass that's first on its tray, and then the softest push.
 - `--level` takes just a level's whole name, in small letters. At the prompt, capitals and any start of the name will do, but `level` is typed in full.
 - The contest's first slide fixes the level, even if that glass is lost. From then on, naming any level is refused, even the one in force. A word that starts no level's name always gets the list of levels.

@@ -46,6 +46,8 @@ Every glass stops on the inch nearest to where exact motion puts it, however man
 | `normal`, the default | allows for those glasses and the next few servings, but never sees your reply coming |
 | `hard` | foresees your best reply to each way that its shot could come out, and never throws a glass away on purpose |
 
+Hard only means to lose a glass if that takes one of yours with it, or adds to its lead in the next serving, or if a heavy glass near the line leaves it no other shot.
+
 A level only changes which shots the computer chooses. Its hand is always as unsteady as yours, and a seed gives the same water and errors at every level.
 
 ## What's proved
@@ -74,7 +76,7 @@ A level only changes which shots the computer chooses. Its hand is always as uns
 - Your own shot comes from the line that you typed, and never from the computer.
 - At every level, the computer rates a shot across all seven errors, each by its odds.
 - Normal takes the shot that it rates best. Easy does too, but rates them as if the counter were bare.
-- Hard takes the shot that it rates best of those that don't throw its glass away, if there are any.
+- Hard takes the shot that it rates best of those that keep its glass or win something, if there are any. If there are none, it takes the best of those that move another glass.
 - When hard looks for your best reply, it tries every glass and push that you have, and doesn't suppose that you know your error.
 
 **The levels**
@@ -94,7 +96,7 @@ A level only changes which shots the computer chooses. Its hand is always as uns
 - That eating makes a glass lighter, and that a lone glass is never knocked less far for being lighter, or for being hit harder.
 - Where the wet patches lie, that they're new in each round, and that neither they nor earlier errors give away a coming error. That last test looks for simple correlations: the generator isn't made to keep a secret from someone who sets out to recover the seed.
 - That a contest is two rounds of ten slides, and who opens each.
-- How the computer rates a shot with one given error, and so how well it looks ahead. Also which shots count as throwing a glass away, and its choice among equal shots. Hard is compared with a plain version late in a round, and every level with sample contests.
+- How the computer rates a shot with one given error, and so how well it looks ahead. Also which shots count as keeping a glass, winning something or moving another, and its choice among equal shots. Hard is compared with a plain version late in a round, and every level with sample contests.
 - That a restart does go on to a new contest, and that the suggestion goes by that contest's level.
 - That the computer takes two seconds at most over a shot.
 - Reading every command but `restart`, including which glass, push or level you named.

@@ -10,27 +10,29 @@ import ./sundae { Clerk, Sundae }
 // A shot, with its outcomes added up over the hand's equally likely errors.
 data Weighed { sundae: Sundae, push: Push, worth: Int }
 
+// What a push does with its glass if it comes out just right, from worst to best. The first two
+// lose it for nothing, but a heavy glass near the line can leave no other shot.
+type Thrift = throwaway | nudge | sound
+
 pub fn best_shot(round: Round) -> Shot {
   claim round.can_slide(result.kind)
 
-  // If any shot keeps its glass or wins something, so does this one, and it's worth no less.
+  // No shot is more sparing with its glass, and none that's as sparing is worth more.
+  claim any chosen in round.tray(round.clerk) {
+    chosen.kind == result.kind and every other in round.tray(round.clerk) {
+      every push: Push {
+        (Int(thrift(round.counter, other, push)), worth(round, other, push))
+          <= (Int(thrift(round.counter, chosen, result.push)), worth(round, chosen, result.push))
+      }
+    }
+  }
+
+  // It never loses a glass for nothing while it has a shot that keeps the glass or wins something.
   claim any chosen in round.tray(round.clerk) {
     chosen.kind == result.kind and every other in round.tray(round.clerk) {
       every push: Push {
         if not loses_for_nothing(round.counter, other, push) {
           not loses_for_nothing(round.counter, chosen, result.push)
-            and worth(round, other, push) <= worth(round, chosen, result.push)
-        }
-      }
-    }
-  }
-
-  // If any shot keeps from throwing its glass away, so does this one, and it's worth no less.
-  claim any chosen in round.tray(round.clerk) {
-    chosen.kind == result.kind and every other in round.tray(round.clerk) {
-      every push: Push {
-        if not throws_away(round.counter, other, push) {
-          not throws_away(round.counter, chosen, result.push)
             and worth(round, other, push) <= worth(round, chosen, result.push)
         }
       }
@@ -50,10 +52,8 @@ pub fn best_shot(round: Round) -> Shot {
     every push: Push { is_listed(shots, sundae, push) }
   }
 
-  // Shots that throw a glass away rank below all others, so one is only taken if there's no other.
-  best = shots.max_by(
-    shot => (not throws_away(copy round.counter, shot.sundae, shot.push), shot.worth)
-  ) else panic("the clerk whose turn it is has a glass")
+  best = shots.max_by(shot => (Int(thrift(round.counter, shot.sundae, shot.push)), shot.worth))
+    else panic("the clerk whose turn it is has a glass")
   Shot { kind: best.sundae.kind, push: best.push }
 }
 
@@ -161,6 +161,14 @@ fn lead_from_serving(edit counter: Counter, clerk: Clerk) -> Int {
   tips(bites, clerk) - tips(bites, clerk.rival())
 }
 
+fn thrift(counter: Counter, sundae: Sundae, push: Push) -> Thrift {
+  claim (result == :sound) == not loses_for_nothing(counter, sundae, push)
+  claim if result != :sound { (result == :nudge) == moves_another(counter, sundae, push) }
+
+  if not loses_for_nothing(copy counter, sundae, push) { return :sound }
+  if moves_another(copy counter, sundae, push) { :nudge } else { :throwaway }
+}
+
 // Whether a push that came out just right would lose its glass, with no glass of the rival's lost
 // too, and with no more lead from the next serving than the counter would have given anyway.
 fn loses_for_nothing(take counter: Counter, sundae: Sundae, push: Push) -> Bool {
@@ -172,9 +180,6 @@ fn loses_for_nothing(take counter: Counter, sundae: Sundae, push: Push) -> Bool 
       <= lead_from_serving(edit as_it_stood, sundae.owner)
 }
 
-// Whether a push that came out just right would lose its glass, and move no other.
-fn throws_away(take counter: Counter, sundae: Sundae, push: Push) -> Bool {
-  standing = counter.glasses.size
-  moves = counter.slide(sundae, push)
-  moves[standing].fate() != :stands and moves[..standing].all(move => move.to == move.from)
+fn moves_another(take counter: Counter, sundae: Sundae, push: Push) -> Bool {
+  counter.slide(sundae, push).any(move => move.sundae != sundae and move.to != move.from)
 }

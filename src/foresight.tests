@@ -118,14 +118,45 @@ test "at any turn, it never loses a glass for nothing while it has another shot"
     or all_shots(round).all(shot => is_wasted(round, shot))
 }
 
-test "a glass is thrown away if it's lost at either end without moving another" {
-  (dish, mug) = (Sundae.full(:computer, :dish), Sundae.full(:player, :mug))
-  var counter = Counter([])
-  expect throws_away(counter, dish, each(14, 65)) and not throws_away(counter, dish, each(15, 64))
+const dish = Sundae.full(:computer, :dish)
 
+fn counter_with(glasses: [(Clerk, Kind, Push)]) -> Counter {
+  var counter = Counter([])
+  for (owner, kind, push) in glasses { _ = counter.slide(Sundae.full(owner, kind), push) }
+  counter
+}
+
+test "a glass that's lost at either end of a bare counter is lost for nothing" {
+  expect loses_for_nothing(Counter([]), dish, each(14, 65))
+  expect not loses_for_nothing(Counter([]), dish, each(15, 64))
+}
+
+test "moving the rival's glass wins nothing by itself, but is better than not moving it" {
   // The dish bounces back over the line each time, but only a harder push shifts the mug.
-  _ = counter.slide(mug, 16)
-  expect throws_away(counter, dish, 15) and not throws_away(counter, dish, 20)
+  counter = counter_with([(:player, :mug, 16)])
+  expect loses_for_nothing(counter, dish, each(15, 20))
+  expect (thrift(counter, dish, 15), thrift(counter, dish, 20)) == (:throwaway, :nudge)
+}
+
+test "a lost glass wins something if it takes the rival's with it, but not one of its own" {
+  // The parfait stops short of the line, and the tulip falls off the end.
+  owner = each(Clerk.all)
+  counter = counter_with([(owner, :tulip, 15)])
+  expect loses_for_nothing(counter, Sundae.full(:computer, :parfait), 70) == (owner == :computer)
+}
+
+test "a lost glass wins something if it adds to the lead, but not by tips that were coming anyway" {
+  // The harder push knocks the mug into Ada's reach.
+  expect loses_for_nothing(counter_with([(:computer, :mug, 16)]), dish, 20)
+  expect not loses_for_nothing(counter_with([(:computer, :mug, 16)]), dish, 30)
+  expect loses_for_nothing(counter_with([(:computer, :boat, 52)]), dish, 10)
+
+  // Being less far behind counts too.
+  expect not loses_for_nothing(
+    counter_with([(:player, :boat, 61), (:computer, :mug, 16)]),
+    dish,
+    30,
+  )
 }
 
 test "it doesn't give up its dish just to nudge a glass that nobody can reach" {
