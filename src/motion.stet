@@ -27,8 +27,8 @@ type Drag = Int where wet_drag <= it <= dry_drag
 const hair = inch / 100_000_000
 
 // Two glasses move together once the gap and the difference in their speeds are no more than this.
-// Much less, and rounding would keep them bouncing.
-const slack = inch / 1_000_000
+// With less, a long row is slow to settle. With much more, the stops are no longer exact.
+const slack = inch / 100_000
 
 // A wet patch covers the inch marks from `first` to `last`, including both.
 pub data Patch { first: Int, last: Int }
