@@ -98,10 +98,10 @@ A level only changes which shots the computer chooses. Its hand is always as uns
 - That a contest is two rounds of ten slides, and who opens each.
 - How the computer rates a shot with one given error, and so how well it looks ahead. Also which shots count as keeping a glass, winning something or moving another, and its choice among equal shots. Hard is compared with a plain version late in a round, and every level with sample contests.
 - That a restart does go on to a new contest, and that the suggestion goes by that contest's level.
-- That the computer takes two seconds at most over a shot.
+- That the computer takes two seconds at most over a shot, in a crowded contest and at a long row of touching glasses.
 - Reading every command but `restart`, including which glass, push or level you named.
 - Everything that's printed, including the board, the tips and the verdict.
 
 ## What's checked at run time
 
-Arithmetic and indexes that the compiler couldn't prove safe are checked as the program runs, and so is that the computer still has a glass when its turn comes. The proofs about results don't rule out one of those checks stopping the program.
+Arithmetic and indexes that the compiler couldn't prove safe are checked as the program runs, and so is that the computer still has a glass when its turn comes, and that hard has found your reply to each slide that it weighs. The proofs about results don't rule out one of those checks stopping the program.

@@ -10,6 +10,9 @@ import ./sundae { Clerk, Sundae }
 // A shot, with its outcomes added up over the hand's equally likely errors.
 data Weighed { sundae: Sundae, push: Push, worth: Int }
 
+// The most that the rival could then get on a counter.
+data Reply { counter: Counter, lead: Int }
+
 // What a push does with its glass if it comes out just right, from worst to best. The first two
 // lose it for nothing, but a heavy glass near the line can leave no other shot.
 type Thrift = throwaway | nudge | sound
@@ -39,7 +42,7 @@ pub fn best_shot(round: Round) -> Shot {
     }
   }
 
-  replies = round.tray(round.clerk.rival())
+  replies = best_replies(round)
   shots = weigh_shots(round.tray(round.clerk), (sundae, distance) => {
     lead_after_reply(copy round.counter, sundae, distance, replies)
   })
@@ -68,7 +71,7 @@ spec fn by_the_odds(push: Push, outcome: fn(Size) -> Int) -> Int {
 spec fn worth(round: Round, sundae: Sundae, push: Push) -> Int {
   by_the_odds(
     push,
-    distance => lead_after_reply(round.counter, sundae, distance, round.tray(round.clerk.rival())),
+    distance => lead_after_reply(round.counter, sundae, distance, best_replies(round)),
   )
 }
 
@@ -119,10 +122,36 @@ fn lead_after_reply(
   take counter: Counter,
   sundae: Sundae,
   distance: Size,
-  replies: [Sundae],
+  replies: [Reply],
 ) -> Int {
+  claim any reply in replies {
+    reply.counter == try_slide(old counter, sundae, distance).1
+      and result == wobbles.size * try_slide(old counter, sundae, distance).0 - reply.lead
+  }
+
   (lead, after) = try_slide(counter, sundae, distance)
-  wobbles.size * lead - best_reply(after, replies)
+  reply = replies.first_where(known => known.counter == after) else panic("every slide was tried")
+  wobbles.size * lead - reply.lead
+}
+
+// Many slides leave the same counter, and a row of touching glasses is slow to search, so the best
+// reply to each counter is found just once.
+fn best_replies(round: Round) -> List<Reply> {
+  claim every reply in result {
+    reply.lead == best_reply(reply.counter, round.tray(round.clerk.rival()))
+  }
+
+  var replies = List<Reply>()
+  for sundae in round.tray(round.clerk) {
+    for distance in 0..max_push + max_wobble + 1 {
+      counter = try_slide(copy round.counter, sundae, distance).1
+      if not replies.any(reply => reply.counter == counter) {
+        replies.push(Reply { lead: best_reply(counter, round.tray(round.clerk.rival())), counter })
+      }
+    }
+  }
+
+  replies
 }
 
 fn best_reply(counter: Counter, tray: [Sundae]) -> Int {
