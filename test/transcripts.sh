@@ -1,0 +1,21 @@
+#!/bin/sh
+# Plays the owner's sample contests, in transcripts/, on the built program, $PROGRAM.
+#
+# In a transcript, "#" starts a comment, "$ sundaes" gives the options, and ">" starts a line that's
+# typed. Every other line is one that the program has to print. A typed line may use the escapes of
+# printf's %b: \t, \r, \0040 for a space, and \c to end the input without a newline.
+set -eu
+
+check() {
+  options=$(sed -n 's/^\$ sundaes//p' "$1")
+  typed=$(sed -n 's/^> \{0,1\}//p' "$1")
+  grep -v '^[#$>]' "$1" > expected
+  printf '%b\n' "$typed" | "$PROGRAM" $options > printed && diff -u expected printed
+}
+
+status=0
+for transcript in "$(dirname "$0")"/transcripts/*/*.txt; do
+  check "$transcript" || { echo "The program strays from $transcript"; status=1; }
+done
+
+exit $status
