@@ -160,7 +160,8 @@ test "without a seed, the water and the errors are new each time" with scenarios
 test "another seed gives another counter, and a bad one is refused" with scenarios {
   with_game(() => {
     expect transcript("", seed: -1) != transcript("")
-    expect run_command("--seed soon").exit_code == 2
+    run = run_command("--seed soon")
+    expect (run.exit_code, run.stdout) == (2, "") and run.stderr.contains("--seed")
   })
 }
 
