@@ -1,5 +1,7 @@
+import ./customer { serve }
 import ./motion { Patch }
-import ./round { Push }
+
+const boat = Sundae.full(:computer, :boat)
 
 test "it aims for the middle of the best gap, where an inch's error does no harm" {
   // With a steady hand, 51, 52 and 53 would all feed both Dot and Earl.
@@ -16,7 +18,7 @@ test "it passes up the best spot if an error there would cost too much" {
   round = Round(:computer, [Patch { first: 48, last: 58 }])
   chosen = choose(round, :normal)
   expect chosen == Shot { kind: :boat, push: 44 }
-  expect lead_after(round, Shot { kind: :boat, push: 50 }, 0) > lead_after(round, chosen, 0)
+  expect lead_after_servings(round, boat, 50) > lead_after_servings(round, boat, chosen.push)
 }
 
 test "it knocks a well-placed rival off the counter" {
@@ -33,7 +35,7 @@ test "it counts on two more servings, but on none after the round's end" {
   }
 
   // Only Earl can reach it, and he tips 5c.
-  expect lead_after(round, Shot { kind: :boat, push: 58 }, -2) == 5 * servings
+  expect lead_after_servings(round, Sundae.full(round.clerk, :boat), 56) == 5 * servings
 }
 
 // A plain version of the computer's rule. It throws the two dice every way that they can fall.

@@ -1,14 +1,10 @@
 // How the computer chooses a shot at the hard level, where it foresees its rival's reply.
-//
-// An average over the hand's errors is kept as their weighted sum, so that ties are exact.
 import ./counter { Counter }
-import ./customer { serve, tips }
 import ./hand { max_wobble, wobbles }
-import ./round { Push, Round, Shot, max_push, min_push }
-import ./sundae { Clerk, Sundae }
-
-// A shot, with its outcomes added up over the hand's equally likely errors.
-data Weighed { sundae: Sundae, push: Push, worth: Int }
+import ./round { Push, Round, Shot, max_push }
+import ./sundae { Sundae }
+import ./trial { lead_from_serving, try_slide }
+import ./weighing { best_of, by_the_odds, is_listed, weigh_shots }
 
 // The most that the rival could then get on a counter.
 data Reply { counter: Counter, lead: Int }
@@ -57,15 +53,7 @@ pub fn best_shot(round: Round) -> Shot {
 
   best = shots.max_by(shot => (Int(thrift(round.counter, shot.sundae, shot.push)), shot.worth))
     else panic("the clerk whose turn it is has a glass")
-  Shot { kind: best.sundae.kind, push: best.push }
-}
-
-// All seven errors count, each by the odds of the difference of two four-sided dice.
-spec fn by_the_odds(push: Push, outcome: fn(Size) -> Int) -> Int {
-  4 * outcome(push)
-    + 3 * (outcome(push - 1) + outcome(push + 1))
-    + 2 * (outcome(push - 2) + outcome(push + 2))
-    + (outcome(push - 3) + outcome(push + 3))
+  best.shot()
 }
 
 spec fn worth(round: Round, sundae: Sundae, push: Push) -> Int {
@@ -73,48 +61,6 @@ spec fn worth(round: Round, sundae: Sundae, push: Push) -> Int {
     push,
     distance => lead_after_reply(round.counter, sundae, distance, best_replies(round)),
   )
-}
-
-spec fn is_listed(shots: [Weighed], sundae: Sundae, push: Int) -> Bool {
-  any shot in shots { shot.sundae == sundae and shot.push == push }
-}
-
-// Lists the shots in the order that breaks ties: by the tray, and then from the softest push.
-fn weigh_shots(tray: [Sundae], outcome: fn(Sundae, Size) -> Int) -> List<Weighed> {
-  claim every shot in result {
-    tray.has(shot.sundae)
-      and shot.worth == by_the_odds(shot.push, distance => outcome(shot.sundae, distance))
-  }
-
-  claim every sundae in tray {
-    every push: Push { is_listed(result, sundae, push) }
-  }
-
-  var shots = List<Weighed>()
-  for sundae in tray { shots.extend(weigh_pushes(sundae, outcome)) }
-
-  shots
-}
-
-fn weigh_pushes(sundae: Sundae, outcome: fn(Sundae, Size) -> Int) -> List<Weighed> {
-  claim every shot in result {
-    shot.sundae == sundae
-      and shot.worth == by_the_odds(shot.push, distance => outcome(shot.sundae, distance))
-  }
-
-  claim every push: Push { is_listed(result, sundae, push) }
-
-  // Seven pushes can come out at each distance, so trying it just once saves most of the work.
-  outcomes = List.filled_by(max_push + max_wobble + 1, distance => outcome(sundae, distance))
-  var shots = List<Weighed>()
-  for push in min_push..max_push + 1 {
-    invariant every softer in min_push..push { is_listed(shots, sundae, softer) }
-
-    total = wobbles.sum(wobble => outcomes[push + wobble])
-    shots.push(Weighed { sundae, push, worth: total })
-  }
-
-  shots
 }
 
 // The lead from one slide, less that from the best reply by a rival who has seen how it came out.
@@ -125,13 +71,14 @@ fn lead_after_reply(
   replies: [Reply],
 ) -> Int {
   claim any reply in replies {
-    reply.counter == try_slide(old counter, sundae, distance).1
-      and result == wobbles.size * try_slide(old counter, sundae, distance).0 - reply.lead
+    reply.counter == try_slide(old counter, sundae, distance).counter
+      and result == wobbles.size * try_slide(old counter, sundae, distance).lead - reply.lead
   }
 
-  (lead, after) = try_slide(counter, sundae, distance)
-  reply = replies.first_where(known => known.counter == after) else panic("every slide was tried")
-  wobbles.size * lead - reply.lead
+  trial = try_slide(counter, sundae, distance)
+  reply =
+    replies.first_where(known => known.counter == trial.counter) else panic("every slide was tried")
+  wobbles.size * trial.lead - reply.lead
 }
 
 // Many slides leave the same counter, and a row of touching glasses is slow to search, so the best
@@ -144,7 +91,7 @@ fn best_replies(round: Round) -> List<Reply> {
   var replies = List<Reply>()
   for sundae in round.tray(round.clerk) {
     for distance in 0..max_push + max_wobble + 1 {
-      counter = try_slide(copy round.counter, sundae, distance).1
+      counter = try_slide(copy round.counter, sundae, distance).counter
       if not replies.any(reply => reply.counter == counter) {
         replies.push(Reply { lead: best_reply(counter, round.tray(round.clerk.rival())), counter })
       }
@@ -158,7 +105,7 @@ fn best_reply(counter: Counter, tray: [Sundae]) -> Int {
   // The rival picks one shot for all seven errors, and no shot would do better.
   claim every sundae in tray {
     every push: Push {
-      by_the_odds(push, distance => try_slide(counter, sundae, distance).0) <= result
+      by_the_odds(push, distance => try_slide(counter, sundae, distance).lead) <= result
     }
   }
 
@@ -167,27 +114,15 @@ fn best_reply(counter: Counter, tray: [Sundae]) -> Int {
   } else {
     any sundae in tray {
       any push: Push {
-        by_the_odds(push, distance => try_slide(counter, sundae, distance).0) == result
+        by_the_odds(push, distance => try_slide(counter, sundae, distance).lead) == result
       }
     }
   }
 
   if tray.is_empty() { return 0 }  // A round's last slide has no reply.
 
-  shots = weigh_shots(tray, (sundae, distance) => try_slide(copy counter, sundae, distance).0)
-  shots.map(shot => shot.worth).max() else panic("every glass has its shots")
-}
-
-// Returns the lead that a slide gives its glass's owner in one serving, and the counter after that.
-fn try_slide(take counter: Counter, sundae: Sundae, distance: Size) -> (Int, Counter) {
-  _ = counter.slide(sundae, distance)
-  lead = lead_from_serving(edit counter, sundae.owner)
-  (lead, counter)
-}
-
-fn lead_from_serving(edit counter: Counter, clerk: Clerk) -> Int {
-  bites = serve(edit counter)
-  tips(bites, clerk) - tips(bites, clerk.rival())
+  shots = weigh_shots(tray, (sundae, distance) => try_slide(copy counter, sundae, distance).lead)
+  best_of(shots).worth
 }
 
 fn thrift(counter: Counter, sundae: Sundae, push: Push) -> Thrift {

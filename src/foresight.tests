@@ -1,6 +1,7 @@
+import ./customer { serve }
 import ./motion { Patch }
 import ./round { Turn }
-import ./sundae { Kind }
+import ./sundae { Clerk, Kind }
 
 const wet: List<Patch> = [Patch { first: 22, last: 27 }, Patch { first: 47, last: 55 }]
 

@@ -20,8 +20,8 @@ claim never uses random.Rng.next except [Hand.wobble, contest.spill]
 claim never uses random.new except [Contest.new]
 claim never uses random.stream except [Contest.new]
 
-// Nor can a shot be taken without an error. The computer's plans and `aim` only read the round.
-claim never uses Round.play except [Contest.take_turn, computer.choose, story.preview]
+// Nor can a shot be taken without an error. `aim` only plays on a copy of the round.
+claim never uses Round.play except [Contest.take_turn, story.preview]
 
 // Each further contest, with its one hand, takes a `restart`. So no shot can be tried on a twin.
 claim never uses Hand.new except [Contest.new]

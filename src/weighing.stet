@@ -1,0 +1,73 @@
+// Weighs each shot across the hand's errors, in the same way at every level.
+//
+// A level rates a slide, which is a glass and the distance that its push really came out at. A
+// shot's worth is the average rating of the slides that it could become. That's kept as a sum over
+// the hand's equally likely errors, so that ties are exact.
+import ./hand { max_wobble, wobbles }
+import ./round { Push, Shot, max_push, min_push }
+import ./sundae { Sundae }
+
+// The distances that a push can come out at.
+const shortest = min_push - max_wobble
+const longest = max_push + max_wobble
+
+pub data Weighed { sundae: Sundae, push: Push, worth: Int }
+
+pub fn Weighed.shot(self) -> Shot { Shot { kind: @sundae.kind, push: @push } }
+
+// All seven errors count, each by the odds of the difference of two four-sided dice.
+pub spec fn by_the_odds(push: Push, rate: fn(Size) -> Int) -> Int {
+  4 * rate(push)
+    + 3 * (rate(push - 1) + rate(push + 1))
+    + 2 * (rate(push - 2) + rate(push + 2))
+    + (rate(push - 3) + rate(push + 3))
+}
+
+pub spec fn is_listed(shots: [Weighed], sundae: Sundae, push: Int) -> Bool {
+  any shot in shots { shot.sundae == sundae and shot.push == push }
+}
+
+// Lists the shots in the order that breaks ties: by the tray, and then from the softest push.
+pub fn weigh_shots(tray: [Sundae], rate: fn(Sundae, Size) -> Int) -> List<Weighed> {
+  claim every shot in result {
+    tray.has(shot.sundae)
+      and shot.worth == by_the_odds(shot.push, distance => rate(shot.sundae, distance))
+  }
+
+  claim every sundae in tray {
+    every push: Push { is_listed(result, sundae, push) }
+  }
+
+  var shots = List<Weighed>()
+  for sundae in tray { shots.extend(weigh_pushes(sundae, rate)) }
+
+  shots
+}
+
+fn weigh_pushes(sundae: Sundae, rate: fn(Sundae, Size) -> Int) -> List<Weighed> {
+  claim every shot in result {
+    shot.sundae == sundae
+      and shot.worth == by_the_odds(shot.push, distance => rate(shot.sundae, distance))
+  }
+
+  claim every push: Push { is_listed(result, sundae, push) }
+
+  // Seven pushes can come out at each distance, so rating it just once saves most of the work.
+  ratings = List.filled_by(longest - shortest + 1, at => rate(sundae, shortest + at))
+  var shots = List<Weighed>()
+  for push in min_push..max_push + 1 {
+    invariant every softer in min_push..push { is_listed(shots, sundae, softer) }
+
+    worth = wobbles.sum(wobble => ratings[push + wobble - shortest])
+    shots.push(Weighed { sundae, push, worth })
+  }
+
+  shots
+}
+
+// Of shots that are worth the same, it's the first in the list.
+pub fn best_of(shots: [Weighed]) -> Weighed {
+  claim shots.has(result) and every shot in shots { shot.worth <= result.worth }
+
+  shots.max_by(shot => shot.worth) else panic("the clerk whose turn it is has a glass")
+}
