@@ -1,8 +1,12 @@
-// How the computer chooses a shot.
-import ./foresight
+// How the computer chooses a shot. Every level takes the best of the shots that it has weighed, and
+// `choose` shows all that differs between them.
+part claims/computer
+
+import ./foresight { weigh_by_reply, worth_by_reply }
 import ./level { Level }
 import ./round { Push, Round, Shot }
 import ./sundae { Sundae }
+import ./thrift { leave_out_waste, loses_for_nothing, moves_another }
 import ./trial { lead_from_serving, try_slide }
 import ./weighing { Weighed, best_of, by_the_odds, is_listed, weigh_shots }
 
@@ -13,25 +17,13 @@ const servings_ahead = 2
 pub fn choose(round: Round, level: Level) -> Shot uses nothing {
   claim round.can_slide(result.kind)
 
-  // At easy and normal, no glass would do better with any push, on the counter that the level sees.
-  spec tray = round.tray(round.clerk)
-  spec seen = if level == :easy { round.with_bare_counter() } else { round }
-  claim level == :hard or any chosen in tray {
-    chosen.kind == result.kind and every other in tray {
-      every push: Push {
-        worth_by_servings(seen, other, push) <= worth_by_servings(seen, chosen, result.push)
-      }
-    }
+  shots = match level {
+    :easy => weigh_by_servings(round.with_bare_counter())
+    :normal => weigh_by_servings(round)
+    :hard => leave_out_waste(round.counter, weigh_by_reply(round))
   }
 
-  // Hard's own measure is claimed in foresight.
-  claim if level == :hard { result == foresight.best_shot(round) }
-
-  match level {
-    :easy => best_of(weigh_by_servings(round.with_bare_counter())).shot()
-    :normal => best_of(weigh_by_servings(round)).shot()
-    :hard => foresight.best_shot(round)
-  }
+  best_of(shots).shot()
 }
 
 fn weigh_by_servings(round: Round) -> List<Weighed> {
@@ -49,6 +41,10 @@ fn weigh_by_servings(round: Round) -> List<Weighed> {
   })
 }
 
+spec fn worth_by_servings(round: Round, sundae: Sundae, push: Push) -> Int {
+  by_the_odds(push, distance => lead_after_servings(round, sundae, distance))
+}
+
 // The lead from a slide's own serving and the next few, if there's no reply. Each later serving
 // takes another slide, so there are fewer at the end of a round.
 fn lead_after_servings(round: Round, sundae: Sundae, distance: Size) -> Int {
@@ -58,8 +54,4 @@ fn lead_after_servings(round: Round, sundae: Sundae, distance: Size) -> Int {
   }
 
   trial.lead
-}
-
-spec fn worth_by_servings(round: Round, sundae: Sundae, push: Push) -> Int {
-  by_the_odds(push, distance => lead_after_servings(round, sundae, distance))
 }

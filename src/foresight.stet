@@ -1,62 +1,31 @@
-// How the computer chooses a shot at the hard level, where it foresees its rival's reply.
+// How the computer weighs its shots at the hard level, where it foresees its rival's reply.
 import ./counter { Counter }
 import ./hand { max_wobble, wobbles }
-import ./round { Push, Round, Shot, max_push }
+import ./round { Push, Round, max_push }
 import ./sundae { Sundae }
-import ./trial { lead_from_serving, try_slide }
-import ./weighing { best_of, by_the_odds, is_listed, weigh_shots }
+import ./trial { try_slide }
+import ./weighing { Weighed, best_of, by_the_odds, is_listed, weigh_shots }
 
 // The most that the rival could then get on a counter.
 data Reply { counter: Counter, lead: Int }
 
-// What a push does with its glass if it comes out just right, from worst to best. The first two
-// lose it for nothing, but a heavy glass near the line can leave no other shot.
-type Thrift = throwaway | nudge | sound
-
-pub fn best_shot(round: Round) -> Shot {
-  claim round.can_slide(result.kind)
-
-  // No shot is more sparing with its glass, and none that's as sparing is worth more.
-  claim any chosen in round.tray(round.clerk) {
-    chosen.kind == result.kind and every other in round.tray(round.clerk) {
-      every push: Push {
-        (Int(thrift(round.counter, other, push)), worth(round, other, push))
-          <= (Int(thrift(round.counter, chosen, result.push)), worth(round, chosen, result.push))
-      }
-    }
+pub fn weigh_by_reply(round: Round) -> List<Weighed> {
+  claim every shot in result {
+    round.tray(round.clerk).has(shot.sundae)
+      and shot.worth == worth_by_reply(round, shot.sundae, shot.push)
   }
 
-  // It never loses a glass for nothing while it has a shot that keeps the glass or wins something.
-  claim any chosen in round.tray(round.clerk) {
-    chosen.kind == result.kind and every other in round.tray(round.clerk) {
-      every push: Push {
-        if not loses_for_nothing(round.counter, other, push) {
-          not loses_for_nothing(round.counter, chosen, result.push)
-            and worth(round, other, push) <= worth(round, chosen, result.push)
-        }
-      }
-    }
+  claim every sundae in round.tray(round.clerk) {
+    every push: Push { is_listed(result, sundae, push) }
   }
 
   replies = best_replies(round)
-  shots = weigh_shots(round.tray(round.clerk), (sundae, distance) => {
+  weigh_shots(round.tray(round.clerk), (sundae, distance) => {
     lead_after_reply(copy round.counter, sundae, distance, replies)
   })
-
-  prove every shot in shots {
-    round.tray(round.clerk).has(shot.sundae) and shot.worth == worth(round, shot.sundae, shot.push)
-  }
-
-  prove every sundae in round.tray(round.clerk) {
-    every push: Push { is_listed(shots, sundae, push) }
-  }
-
-  best = shots.max_by(shot => (Int(thrift(round.counter, shot.sundae, shot.push)), shot.worth))
-    else panic("the clerk whose turn it is has a glass")
-  best.shot()
 }
 
-spec fn worth(round: Round, sundae: Sundae, push: Push) -> Int {
+pub spec fn worth_by_reply(round: Round, sundae: Sundae, push: Push) -> Int {
   by_the_odds(
     push,
     distance => lead_after_reply(round.counter, sundae, distance, best_replies(round)),
@@ -123,27 +92,4 @@ fn best_reply(counter: Counter, tray: [Sundae]) -> Int {
 
   shots = weigh_shots(tray, (sundae, distance) => try_slide(copy counter, sundae, distance).lead)
   best_of(shots).worth
-}
-
-fn thrift(counter: Counter, sundae: Sundae, push: Push) -> Thrift {
-  claim (result == :sound) == not loses_for_nothing(counter, sundae, push)
-  claim if result != :sound { (result == :nudge) == moves_another(counter, sundae, push) }
-
-  if not loses_for_nothing(copy counter, sundae, push) { return :sound }
-  if moves_another(copy counter, sundae, push) { :nudge } else { :throwaway }
-}
-
-// Whether a push that came out just right would lose its glass, with no glass of the rival's lost
-// too, and with no more lead from the next serving than the counter would have given anyway.
-fn loses_for_nothing(take counter: Counter, sundae: Sundae, push: Push) -> Bool {
-  var as_it_stood = copy counter
-  lost = counter.slide(sundae, push).filter(move => move.fate() != :stands)
-  lost.any(move => move.sundae == sundae)
-    and lost.all(move => move.sundae.owner == sundae.owner)
-    and lead_from_serving(edit counter, sundae.owner)
-      <= lead_from_serving(edit as_it_stood, sundae.owner)
-}
-
-fn moves_another(take counter: Counter, sundae: Sundae, push: Push) -> Bool {
-  counter.slide(sundae, push).any(move => move.sundae != sundae and move.to != move.from)
 }

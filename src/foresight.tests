@@ -1,7 +1,7 @@
+import ./computer { choose }
 import ./customer { serve }
 import ./motion { Patch }
-import ./round { Turn }
-import ./sundae { Clerk, Kind }
+import ./round { Shot, Turn }
 
 const wet: List<Patch> = [Patch { first: 22, last: 27 }, Patch { first: 47, last: 55 }]
 
@@ -88,12 +88,12 @@ test "it takes the plain version's shot late in a round" {
   pushes: [Push; 9] =
     each([52, 44, 28, 60, 36, 70, 45, 21, 57], [30, 34, 66, 49, 25, 40, 62, 53, 19])
   round = round_after(pushes[..each(7, 8, 9)])
-  expect best_shot(round) == plain_best_shot(round)
+  expect choose(round, :hard) == plain_best_shot(round)
 }
 
 test "on any round's last slide, only that serving counts" (pushes: [Push; 9]) {
   round = round_after(pushes)
-  expect best_shot(round) == plain_best_shot(round)
+  expect choose(round, :hard) == plain_best_shot(round)
 }
 
 // A glass that stops just past the line is what tempts it, or forces it, to lose one.
@@ -104,7 +104,7 @@ test "on a last slide with a glass by the line, it takes the plain version's sho
   blocking: ToTheLine,
 ) {
   round = round_after(pushes[..] + [blocking])
-  expect best_shot(round) == plain_best_shot(round)
+  expect choose(round, :hard) == plain_best_shot(round)
 }
 
 type Pushes = List<Push> where it.size <= 8
@@ -115,49 +115,8 @@ test "at any turn, it never loses a glass for nothing while it has another shot"
 ) {
   set_time_limit(120s)
   round = round_after(pushes + [blocking])
-  expect not is_wasted(round, best_shot(round))
+  expect not is_wasted(round, choose(round, :hard))
     or all_shots(round).all(shot => is_wasted(round, shot))
-}
-
-const dish = Sundae.full(:computer, :dish)
-
-fn counter_with(glasses: [(Clerk, Kind, Push)]) -> Counter {
-  var counter = Counter([])
-  for (owner, kind, push) in glasses { _ = counter.slide(Sundae.full(owner, kind), push) }
-  counter
-}
-
-test "a glass that's lost at either end of a bare counter is lost for nothing" {
-  expect loses_for_nothing(Counter([]), dish, each(14, 65))
-  expect not loses_for_nothing(Counter([]), dish, each(15, 64))
-}
-
-test "moving the rival's glass wins nothing by itself, but is better than not moving it" {
-  // The dish bounces back over the line each time, but only a harder push shifts the mug.
-  counter = counter_with([(:player, :mug, 16)])
-  expect loses_for_nothing(counter, dish, each(15, 20))
-  expect (thrift(counter, dish, 15), thrift(counter, dish, 20)) == (:throwaway, :nudge)
-}
-
-test "a lost glass wins something if it takes the rival's with it, but not one of its own" {
-  // The parfait stops short of the line, and the tulip falls off the end.
-  owner = each(Clerk.all)
-  counter = counter_with([(owner, :tulip, 15)])
-  expect loses_for_nothing(counter, Sundae.full(:computer, :parfait), 70) == (owner == :computer)
-}
-
-test "a lost glass wins something if it adds to the lead, but not by tips that were coming anyway" {
-  // The harder push knocks the mug into Ada's reach.
-  expect loses_for_nothing(counter_with([(:computer, :mug, 16)]), dish, 20)
-  expect not loses_for_nothing(counter_with([(:computer, :mug, 16)]), dish, 30)
-  expect loses_for_nothing(counter_with([(:computer, :boat, 52)]), dish, 10)
-
-  // Being less far behind counts too.
-  expect not loses_for_nothing(
-    counter_with([(:player, :boat, 61), (:computer, :mug, 16)]),
-    dish,
-    30,
-  )
 }
 
 test "it doesn't give up its dish just to nudge a glass that nobody can reach" {
@@ -165,7 +124,7 @@ test "it doesn't give up its dish just to nudge a glass that nobody can reach" {
   _ = round.play(Shot { kind: :mug, push: 47 }, 1)
   _ = round.play(Shot { kind: :mug, push: 56 }, -1)
   _ = round.play(Shot { kind: :parfait, push: 15 }, 2)
-  expect best_shot(round) == Shot { kind: :boat, push: 34 }
+  expect choose(round, :hard) == Shot { kind: :boat, push: 34 }
 }
 
 test "the best reply may be one that loses tips" {
