@@ -1,7 +1,7 @@
 import ./customer { serve }
 import ./motion { Patch }
-
-const boat = Sundae.full(:computer, :boat)
+import ./sundae { Kind }
+import ./weighing { shortest }
 
 test "it aims for the middle of the best gap, where an inch's error does no harm" {
   // With a steady hand, 51, 52 and 53 would all feed both Dot and Earl.
@@ -18,7 +18,9 @@ test "it passes up the best spot if an error there would cost too much" {
   round = Round(:computer, [Patch { first: 48, last: 58 }])
   chosen = choose(round, :normal)
   expect chosen == Shot { kind: :boat, push: 44 }
-  expect lead_after_servings(round, boat, 50) > lead_after_servings(round, boat, chosen.push)
+  var rater = Rater(round, :more_servings)
+  ratings = rater.rate_slides(Sundae.full(:computer, :boat))
+  expect ratings[50 - shortest] > ratings[chosen.push - shortest]
 }
 
 test "it knocks a well-placed rival off the counter" {
@@ -34,12 +36,19 @@ test "it counts on two more servings, but on none after the round's end" {
     _ = round.play(Shot { kind: round.tray(round.clerk)[0].kind, push: 10 }, 0)
   }
 
-  // Only Earl can reach it, and he tips 5c.
-  expect lead_after_servings(round, Sundae.full(round.clerk, :boat), 56) == 5 * servings
+  // Only Earl can reach it, and he tips 5c. A rating is in sixteenths.
+  var rater = Rater(round, :more_servings)
+  expect rater.rate_slides(Sundae.full(round.clerk, :boat))[56 - shortest] == 16 * 5 * servings
+}
+
+test "shots are listed by the tray and then from the softest push, which is what breaks a tie" {
+  round = Round(:computer, [])
+  expect weigh_shots(round, :more_servings).map(shot => shot.shot())
+    == Kind.all.flat_map(kind => List.filled_by(61, at => Shot { kind, push: 10 + at }))
 }
 
 // A plain version of the computer's rule. It throws the two dice every way that they can fall.
-fn worth(round: Round, shot: Shot) -> Int {
+fn plain_worth(round: Round, shot: Shot) -> Int {
   var total = 0
   for first_die in 1..=4 {
     for second_die in 1..=4 {
@@ -66,10 +75,10 @@ test "at every turn of a round, no shot is worth more than its choice" {
   var round = Round(:player, [Patch { first: 22, last: 27 }, Patch { first: 47, last: 55 }])
   for push in pushes {
     tray = round.tray(round.clerk)
-    best = worth(round, choose(round, :normal))
+    best = plain_worth(round, choose(round, :normal))
     for sundae in tray {
       for other in 10..=70 {
-        expect worth(round, Shot { kind: sundae.kind, push: other }) <= best
+        expect plain_worth(round, Shot { kind: sundae.kind, push: other }) <= best
       }
     }
 

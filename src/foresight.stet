@@ -1,75 +1,41 @@
-// How the computer weighs its shots at the hard level, where it foresees its rival's reply.
+// How the computer rates a slide: by the lead from its own serving, and the lead that it foresees
+// after that. A foreseen lead may be an average over the rival's errors, so both are in sixteenths.
 import ./counter { Counter }
-import ./hand { max_wobble, wobbles }
-import ./round { Push, Round, max_push }
+import ./hand { wobbles }
+import ./round { Push, Round }
 import ./sundae { Sundae }
-import ./trial { try_slide }
-import ./weighing { Weighed, best_of, by_the_odds, is_listed, weigh_shots }
-
-// The most that the rival could then get on a counter.
-data Reply { counter: Counter, lead: Int }
-
-pub fn weigh_by_reply(round: Round) -> List<Weighed> {
-  claim every shot in result {
-    round.tray(round.clerk).has(shot.sundae)
-      and shot.worth == worth_by_reply(round, shot.sundae, shot.push)
-  }
-
-  claim every sundae in round.tray(round.clerk) {
-    every push: Push { is_listed(result, sundae, push) }
-  }
-
-  replies = best_replies(round)
-  weigh_shots(round.tray(round.clerk), (sundae, distance) => {
-    lead_after_reply(copy round.counter, sundae, distance, replies)
-  })
+import ./trial { lead_from_serving, try_slide }
+import ./weighing {
+  Ratings, Weighed, best_of, by_the_odds, distance_count, is_listed, shortest, weigh_pushes,
 }
 
-pub spec fn worth_by_reply(round: Round, sundae: Sundae, push: Push) -> Int {
-  by_the_odds(
-    push,
-    distance => lead_after_reply(round.counter, sundae, distance, best_replies(round)),
-  )
+// What a level supposes will follow its slide.
+pub type Outlook =
+  | more_servings  // The customers eat on, undisturbed.
+  | best_reply  // The rival sees how the slide came out, and takes the best shot for one serving.
+
+// How many more servings a glass is expected to get before it's knocked away.
+const servings_ahead = 2
+
+// The lead that's still to come for the clerk whose turn it is, if their slide leaves this counter.
+pub fn Outlook.lead_to_come(self, round: Round, left: Counter) -> Int {
+  match self {
+    :more_servings => wobbles.size * lead_from_more_servings(round, copy left)
+    :best_reply => -best_reply(left, round.tray(round.clerk.rival()))
+  }
 }
 
-// The lead from one slide, less that from the best reply by a rival who has seen how it came out.
-fn lead_after_reply(
-  take counter: Counter,
-  sundae: Sundae,
-  distance: Size,
-  replies: [Reply],
-) -> Int {
-  claim any reply in replies {
-    reply.counter == try_slide(old counter, sundae, distance).counter
-      and result == wobbles.size * try_slide(old counter, sundae, distance).lead - reply.lead
+// Each serving takes another slide, so there are fewer at the end of a round.
+fn lead_from_more_servings(round: Round, take counter: Counter) -> Int {
+  var lead = 0
+  for _ in 0..min(servings_ahead, round.waiting.size - 1) {
+    lead += lead_from_serving(edit counter, round.clerk)
   }
 
-  trial = try_slide(counter, sundae, distance)
-  reply =
-    replies.first_where(known => known.counter == trial.counter) else panic("every slide was tried")
-  wobbles.size * trial.lead - reply.lead
+  lead
 }
 
-// Many slides leave the same counter, and a row of touching glasses is slow to search, so the best
-// reply to each counter is found just once.
-fn best_replies(round: Round) -> List<Reply> {
-  claim every reply in result {
-    reply.lead == best_reply(reply.counter, round.tray(round.clerk.rival()))
-  }
-
-  var replies = List<Reply>()
-  for sundae in round.tray(round.clerk) {
-    for distance in 0..max_push + max_wobble + 1 {
-      counter = try_slide(copy round.counter, sundae, distance).counter
-      if not replies.any(reply => reply.counter == counter) {
-        replies.push(Reply { lead: best_reply(counter, round.tray(round.clerk.rival())), counter })
-      }
-    }
-  }
-
-  replies
-}
-
+// The greatest lead that a glass from this tray could get in one serving, on average.
 fn best_reply(counter: Counter, tray: [Sundae]) -> Int {
   // The rival picks one shot for all seven errors, and no shot would do better.
   claim every sundae in tray {
@@ -90,6 +56,76 @@ fn best_reply(counter: Counter, tray: [Sundae]) -> Int {
 
   if tray.is_empty() { return 0 }  // A round's last slide has no reply.
 
-  shots = weigh_shots(tray, (sundae, distance) => try_slide(copy counter, sundae, distance).lead)
+  var shots = List<Weighed>()
+  for sundae in tray { shots.extend(weigh_replies(counter, sundae)) }
+
+  prove every sundae in tray {
+    every push: Push { is_listed(shots, sundae, push) }
+  }
+
+  prove every shot in shots {
+    tray.has(shot.sundae)
+      and shot.worth
+        == by_the_odds(shot.push, distance => try_slide(counter, shot.sundae, distance).lead)
+  }
+
   best_of(shots).worth
+}
+
+fn weigh_replies(counter: Counter, sundae: Sundae) -> List<Weighed> {
+  claim every shot in result {
+    shot.sundae == sundae
+      and shot.worth
+        == by_the_odds(shot.push, distance => try_slide(counter, sundae, distance).lead)
+  }
+
+  claim every push: Push { is_listed(result, sundae, push) }
+
+  leads = List.filled_by(distance_count, at => try_slide(copy counter, sundae, shortest + at).lead)
+  weigh_pushes(sundae, leads)
+}
+
+pub spec fn rating(round: Round, outlook: Outlook, sundae: Sundae, distance: Size) -> Int {
+  trial = try_slide(round.counter, sundae, distance)
+  wobbles.size * trial.lead + outlook.lead_to_come(round, trial.counter)
+}
+
+// Rates the slides of one turn. Many leave the same counter, and the best reply to a row of
+// touching glasses is slow to find, so it remembers what it foresaw on each.
+pub type Rater {
+  pub readonly round: Round,
+  pub readonly outlook: Outlook,
+  foreseen: Map<Counter, Int>,
+}
+  claim every left, lead in @foreseen { lead == @outlook.lead_to_come(@round, left) }
+
+pub fn Rater.new(round: Round, outlook: Outlook) -> Rater {
+  Rater { round, outlook, foreseen: Map() }
+}
+
+pub fn Rater.rate_slides(edit self, sundae: Sundae) -> Ratings {
+  claim @round == old @round and @outlook == old @outlook
+  claim every at, rated in result { rated == rating(@round, @outlook, sundae, shortest + at) }
+
+  var ratings = List<Int>()
+  for at in 0..distance_count {
+    invariant ratings.size == at
+    invariant every done, rated in ratings {
+      rated == rating(@round, @outlook, sundae, shortest + done)
+    }
+
+    ratings.push(@rate(sundae, shortest + at))
+  }
+
+  ratings
+}
+
+fn Rater.rate(edit self, sundae: Sundae, distance: Size) -> Int {
+  claim @round == old @round and @outlook == old @outlook
+  claim result == rating(@round, @outlook, sundae, distance)
+
+  trial = try_slide(copy @round.counter, sundae, distance)
+  to_come =
+    @foreseen.get_or_insert_by(trial.counter, () => @outlook.lead_to_come(@round, trial.counter))
+  wobbles.size * trial.lead + to_come
 }

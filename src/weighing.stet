@@ -1,15 +1,21 @@
-// Weighs each shot across the hand's errors, in the same way at every level.
+// Weighs pushes across the hand's errors, for the computer at every level and for the rival that it
+// imagines.
 //
-// A level rates a slide, which is a glass and the distance that its push really came out at. A
-// shot's worth is the average rating of the slides that it could become. That's kept as a sum over
-// the hand's equally likely errors, so that ties are exact.
+// A *slide* is a glass and the distance that its push really came out at. A shot is worth the
+// average rating of the slides that it could become. So that ties are exact, that's kept as a sum
+// over the hand's sixteen equally likely errors.
 import ./hand { max_wobble, wobbles }
 import ./round { Push, Shot, max_push, min_push }
 import ./sundae { Sundae }
 
 // The distances that a push can come out at.
-const shortest = min_push - max_wobble
+pub const shortest = min_push - max_wobble
 const longest = max_push + max_wobble
+pub const distance_count = longest - shortest + 1
+
+// One glass's slide at each distance, from the shortest. Seven pushes can come out at the same
+// distance, so rating it just once saves most of the work.
+pub type Ratings = List<Int> where it.size == distance_count
 
 pub data Weighed { sundae: Sundae, push: Push, worth: Int }
 
@@ -27,33 +33,15 @@ pub spec fn is_listed(shots: [Weighed], sundae: Sundae, push: Int) -> Bool {
   any shot in shots { shot.sundae == sundae and shot.push == push }
 }
 
-// Lists the shots in the order that breaks ties: by the tray, and then from the softest push.
-pub fn weigh_shots(tray: [Sundae], rate: fn(Sundae, Size) -> Int) -> List<Weighed> {
-  claim every shot in result {
-    tray.has(shot.sundae)
-      and shot.worth == by_the_odds(shot.push, distance => rate(shot.sundae, distance))
-  }
-
-  claim every sundae in tray {
-    every push: Push { is_listed(result, sundae, push) }
-  }
-
-  var shots = List<Weighed>()
-  for sundae in tray { shots.extend(weigh_pushes(sundae, rate)) }
-
-  shots
-}
-
-fn weigh_pushes(sundae: Sundae, rate: fn(Sundae, Size) -> Int) -> List<Weighed> {
+// Lists a glass's shots from the softest push.
+pub fn weigh_pushes(sundae: Sundae, ratings: Ratings) -> List<Weighed> {
   claim every shot in result {
     shot.sundae == sundae
-      and shot.worth == by_the_odds(shot.push, distance => rate(shot.sundae, distance))
+      and shot.worth == by_the_odds(shot.push, distance => ratings[distance - shortest])
   }
 
   claim every push: Push { is_listed(result, sundae, push) }
 
-  // Seven pushes can come out at each distance, so rating it just once saves most of the work.
-  ratings = List.filled_by(longest - shortest + 1, at => rate(sundae, shortest + at))
   var shots = List<Weighed>()
   for push in min_push..max_push + 1 {
     invariant every softer in min_push..push { is_listed(shots, sundae, softer) }

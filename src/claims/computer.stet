@@ -7,7 +7,8 @@ pub fn normal_takes_its_best_shot(round: Round) -> Shot {
   claim any chosen in round.tray(round.clerk) {
     chosen.kind == result.kind and every other in round.tray(round.clerk) {
       every push: Push {
-        worth_by_servings(round, other, push) <= worth_by_servings(round, chosen, result.push)
+        worth(round, :more_servings, other, push)
+          <= worth(round, :more_servings, chosen, result.push)
       }
     }
   }
@@ -31,7 +32,8 @@ pub fn hard_takes_its_best_shot_that_wastes_least(round: Round) -> Shot {
       every push: Push {
         if not loses_for_nothing(counter, other, push) {
           not loses_for_nothing(counter, chosen, result.push)
-            and worth_by_reply(round, other, push) <= worth_by_reply(round, chosen, result.push)
+            and worth(round, :best_reply, other, push)
+              <= worth(round, :best_reply, chosen, result.push)
         }
       }
     }
@@ -41,14 +43,14 @@ pub fn hard_takes_its_best_shot_that_wastes_least(round: Round) -> Shot {
   claim any chosen in round.tray(round.clerk) {
     chosen.kind == result.kind and every other in round.tray(round.clerk) {
       every push: Push {
-        worth = worth_by_reply(round, other, push)
-        best = worth_by_reply(round, chosen, result.push)
+        its = worth(round, :best_reply, other, push)
+        best = worth(round, :best_reply, chosen, result.push)
         if loses_for_nothing(counter, chosen, result.push) {
           loses_for_nothing(counter, other, push)
-            and (moves_another(counter, other, push), worth)
+            and (moves_another(counter, other, push), its)
               <= (moves_another(counter, chosen, result.push), best)
         } else {
-          loses_for_nothing(counter, other, push) or worth <= best
+          loses_for_nothing(counter, other, push) or its <= best
         }
       }
     }
@@ -57,11 +59,11 @@ pub fn hard_takes_its_best_shot_that_wastes_least(round: Round) -> Shot {
   shot = choose(round, :hard)
 
   // The glass that's chosen is this shot's.
-  shots = weigh_by_reply(round)
+  shots = weigh_shots(round, :best_reply)
   taken = best_of(leave_out_waste(round.counter, shots))
   prove shot == taken.shot() and shots.has(taken)
   prove round.tray(round.clerk).has(taken.sundae)
-  prove taken.worth == worth_by_reply(round, taken.sundae, taken.push)
+  prove taken.worth == worth(round, :best_reply, taken.sundae, taken.push)
   prove every other in shots {
     if loses_for_nothing(counter, taken.sundae, taken.push) {
       loses_for_nothing(counter, other.sundae, other.push)
@@ -77,7 +79,7 @@ pub fn hard_takes_its_best_shot_that_wastes_least(round: Round) -> Shot {
       any listed in shots {
         listed.sundae == other
           and listed.push == push
-          and listed.worth == worth_by_reply(round, other, push)
+          and listed.worth == worth(round, :best_reply, other, push)
       }
     }
   }
