@@ -1,0 +1,73 @@
+// How quickly each glass slows, on its own or pressing on others.
+part of motion
+
+// The speed that a glass loses in a beat.
+const dry_drag = 2 * inch
+const wet_drag = inch
+type Drag = Int where wet_drag <= it <= dry_drag
+
+// Two glasses move together once the gap and the difference in their speeds are no more than this.
+// With less, a long row is slow to settle. With much more, the stops are no longer exact.
+const slack = inch / 100_000
+
+fn speed_to_go(dry_inches: Size) -> Int {
+  (2.0 * F64(dry_drag) * F64(dry_inches * inch)).sqrt().to_int() else panic("the speed fits")
+}
+
+// Whether a glass and the one ahead of it are touching, and going the same way at the same speed.
+fn move_together(bodies: [Body], behind: Size) -> Bool {
+  behind < bodies.size
+    and gap_ahead(bodies, behind) is some(gap)
+    and gap <= slack
+    and (bodies[behind].speed - bodies[behind - 1].speed).abs() <= slack
+    and bodies[behind].speed.sign() * bodies[behind - 1].speed.sign() == 1
+}
+
+// A glass on water that follows one onto the dry keeps catching it up, in ever smaller bounces that
+// have no last one. Once they've died away it presses on that glass, and the two share their drag.
+fn drags_on(bodies: [Body], wet: [Patch]) -> List<Drag> {
+  claim only_shared_together(bodies, wet, result)
+
+  var drags = bodies.map(body => body.own_drag(wet))
+  for last in 1..bodies.size {
+    invariant only_shared_together(bodies, wet, drags)
+
+    // The glasses from `first` to `last` share a drag, and take in the next if they'd overtake it.
+    var first = last, weight = bodies[last].weight
+    while move_together(bodies, first)
+        and (drags[first - 1] - drags[first]) * bodies[last].speed.sign() > 0 {
+      invariant only_shared_together(bodies, wet, drags)
+      invariant first <= last and every at in first + 1..last + 1 { move_together(bodies, at) }
+
+      first -= 1
+      shared = average(drags[first], bodies[first].weight, drags[last], weight)
+      weight += bodies[first].weight
+      drags[first..last + 1].fill(shared)
+    }
+  }
+
+  drags
+}
+
+// Water halves the drag, in either direction, on every glass that isn't moving with another.
+spec fn only_shared_together(bodies: [Body], wet: [Patch], drags: [Drag]) -> Bool {
+  drags.size == bodies.size and every at, body in bodies {
+    move_together(bodies, at)
+      or move_together(bodies, at + 1)
+      or drags[at] == if is_on_water(body, wet) { dry_drag / 2 } else { dry_drag }
+  }
+}
+
+spec fn is_on_water(body: Body, wet: [Patch]) -> Bool {
+  any patch in wet {
+    patch.first * inch - inch / 2 <= body.position < patch.last * inch + inch / 2
+  }
+}
+
+fn Body.own_drag(self, wet: [Patch]) -> Drag {
+  if is_wet(wet, nearest_inch(@position)) { wet_drag } else { dry_drag }
+}
+
+fn average(a: Drag, weight_a: Ounces, b: Drag, weight_b: Ounces) -> Drag {
+  (a * weight_a + b * weight_b) / (weight_a + weight_b)
+}
