@@ -42,11 +42,11 @@ pub fn slide(standing: [Standing], weight: Ounces, distance: Size, wet: [Patch])
   }
 
   // Every glass is slowed by the counter as it is, with all of its water.
-  claim before coast(line, drags, _) { last drags_on(line, wet) returned drags }
+  claim before advance_line(line, drags, _) { last drags_on(line, wet) returned drags }
 
   // Only glasses that meet are knocked, and none moves on until they all have been.
   claim before knock(line, behind) { are_meeting(line, behind) }
-  claim before coast(line, _, _) {
+  claim before advance_line(line, _, _) {
     every behind in 0..line.size { not are_meeting(line, behind) }
   }
 
@@ -60,7 +60,7 @@ pub fn slide(standing: [Standing], weight: Ounces, distance: Size, wet: [Patch])
       knock(edit bodies, behind)
     } else {
       drags = drags_on(bodies, wet)
-      coast(edit bodies, drags, ticks_to_next_event(bodies, drags, wet))
+      advance_line(edit bodies, drags, ticks_to_next_event(bodies, drags, wet))
     }
   }
 

@@ -2,7 +2,7 @@
 part of motion
 
 // Slows and moves every glass.
-fn coast(edit bodies: [Body], drags: [Drag], ticks: Ticks) {
+fn advance_line(edit bodies: [Body], drags: [Drag], ticks: Ticks) {
   proved require drags.size == bodies.size and are_in_line(bodies)
   claim are_in_line(bodies)
   claim if (old bodies).any(body => body.speed != 0) {
@@ -51,13 +51,20 @@ spec fn has_coasted(from: Body, to: Body, drag: Int, ticks: Int, limit: Int?) ->
 fn Body.coast(edit self, drag: Drag, ticks: Ticks, limit: Int?) {
   claim has_coasted(old self, self, drag, ticks, limit)
 
+  // Even the shortest step takes some energy from a moving glass.
+  claim if old @speed == 0 {
+    @speed == 0
+  } else {
+    energy(@weight, @speed) < energy(@weight, old @speed)
+  }
+
   start = @speed
-  @speed = start.sign() * max(start.abs() - over(ticks, drag), 0)
+  @speed = start.sign() * max(start.abs() - change_during(ticks, drag), 0)
+  prove start == 0 or @speed.abs() < start.abs()
+  prove start == 0 or @speed * @speed < start * start
+  prove start == 0 or energy(@weight, @speed) < energy(@weight, start)
   if @has_fallen() { return }
 
-  unheld = @position + over(ticks, start + @speed) / 2
-  @position = min(unheld, limit else unheld)
-  @mark = @mark.clamp(nearest_inch(@position - hair), nearest_inch(@position + hair))
+  unheld = @position + change_during(ticks, start + @speed) / 2
+  @move_to(min(unheld, limit else unheld))
 }
-
-fn over(ticks: Ticks, per_beat: Int) -> Int { Int(i128(per_beat) * ticks / ticks_per_beat) }

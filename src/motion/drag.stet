@@ -40,7 +40,7 @@ fn drags_on(bodies: [Body], wet: [Patch]) -> List<Drag> {
       invariant first <= last and every at in first + 1..last + 1 { move_together(bodies, at) }
 
       first -= 1
-      shared = average(drags[first], bodies[first].weight, drags[last], weight)
+      shared = shared_drag(drags[first], bodies[first].weight, drags[last], weight)
       weight += bodies[first].weight
       drags[first..last + 1].fill(shared)
     }
@@ -68,6 +68,7 @@ fn Body.own_drag(self, wet: [Patch]) -> Drag {
   if is_wet(wet, nearest_inch(@position)) { wet_drag } else { dry_drag }
 }
 
-fn average(a: Drag, weight_a: Ounces, b: Drag, weight_b: Ounces) -> Drag {
+// Glasses that press together slow as one, so each one's drag counts by its weight.
+fn shared_drag(a: Drag, weight_a: Ounces, b: Drag, weight_b: Ounces) -> Drag {
   (a * weight_a + b * weight_b) / (weight_a + weight_b)
 }

@@ -22,7 +22,6 @@ fn ticks_to_next_event(bodies: [Body], drags: [Drag], wet: [Patch]) -> Ticks {
 }
 
 fn Body.beats_to_edge_or_stop(self, drag: Drag, wet: [Patch]) -> F64 {
-  brink = counter_length * inch + inch / 2 + hair
   var beats = min(F64(@speed.abs()) / F64(drag), @beats_to_cross(brink, drag))
   for patch in wet {
     beats = min(beats, @beats_to_cross(patch.first * inch - inch / 2, drag))
