@@ -25,19 +25,26 @@ fn move_together(bodies: [Body], behind: Size) -> Bool {
 
 // A glass on water that follows one onto the dry keeps catching it up, in ever smaller bounces that
 // have no last one. Once they've died away it presses on that glass, and the two share their drag.
+//
+// The line is settled from the far end, a glass at a time. Those ahead of a glass are settled among
+// themselves when its turn comes, so any group that's still to form has that glass at its back.
+// That's why one pass finds them all.
 fn drags_on(bodies: [Body], wet: [Patch]) -> List<Drag> {
   claim only_shared_together(bodies, wet, result)
+  claim are_settled(bodies, result, bodies.size)
 
   var drags = bodies.map(body => body.own_drag(wet))
   for last in 1..bodies.size {
-    invariant only_shared_together(bodies, wet, drags)
+    invariant only_shared_together(bodies, wet, drags) and are_settled(bodies, drags, last)
 
-    // The glasses from `first` to `last` share a drag, and take in the next if they'd overtake it.
+    // The group runs from `first` back to `last`. Taking in a glass changes the group's drag, which
+    // may have it close on the next one too. An earlier group is taken in a glass at a time.
     var first = last, weight = bodies[last].weight
-    while move_together(bodies, first)
-        and (drags[first - 1] - drags[first]) * bodies[last].speed.sign() > 0 {
-      invariant only_shared_together(bodies, wet, drags)
-      invariant first <= last and every at in first + 1..last + 1 { move_together(bodies, at) }
+    while would_close_up(bodies, drags, first) {
+      invariant only_shared_together(bodies, wet, drags) and are_settled(bodies, drags, first)
+      invariant first <= last and every at in first + 1..last + 1 {
+        move_together(bodies, at) and drags[at] == drags[at - 1]
+      }
 
       first -= 1
       shared = shared_drag(drags[first], bodies[first].weight, drags[last], weight)
@@ -47,6 +54,21 @@ fn drags_on(bodies: [Body], wet: [Patch]) -> List<Drag> {
   }
 
   drags
+}
+
+// Whether these drags would run a glass and the one ahead of it into each other. That's when they
+// move together, and whichever leads the way slows faster.
+fn would_close_up(bodies: [Body], drags: [Drag], behind: Size) -> Bool {
+  proved require drags.size == bodies.size
+
+  move_together(bodies, behind)
+    and (drags[behind - 1] - drags[behind]) * bodies[behind].speed.sign() > 0
+}
+
+// None of the farthest `count` glasses still has to share its drag with the one ahead.
+spec fn are_settled(bodies: [Body], drags: [Drag], count: Int) -> Bool {
+  drags.size == bodies.size
+    and every behind in 1..count { not would_close_up(bodies, drags, behind) }
 }
 
 // Water halves the drag, in either direction, on every glass that isn't moving with another.
