@@ -1,4 +1,6 @@
 // A whole contest: its rounds, and everything that's left to chance.
+part claims/contest
+
 import random
 import ./computer
 import ./counter { foul_line }
@@ -45,6 +47,7 @@ pub type Contest {
   }
 
 pub fn Contest.new(seeds: Seeds, level: Level) -> Contest {
+  // It starts afresh, with no tips or glasses and a level that isn't fixed yet.
   claim result.bites() == []
   claim result.level == level and not result.has_begun
   claim result.round_number == 1 and result.round.clerk == :player
@@ -63,18 +66,6 @@ pub fn Contest.new(seeds: Seeds, level: Level) -> Contest {
   Contest { round, round_number: 1, level, earlier_bites: [], hand, spills }
 }
 
-// Wets one patch in each half of the counter beyond the line.
-fn spill(edit rng: random.Rng) -> List<Patch> {
-  middle = (foul_line + counter_length) / 2
-  [patch_between(edit rng, foul_line, middle), patch_between(edit rng, middle, counter_length)]
-}
-
-fn patch_between(edit rng: random.Rng, low: Int, high: Int) -> Patch {
-  length = rng.between(4, 10)
-  first = rng.between(low + 1, high - length)
-  Patch { first, last: first + length - 1 }
-}
-
 // Returns false if it's too late.
 pub fn Contest.set_level(edit self, level: Level) -> Bool {
   claim result == not old @has_begun
@@ -89,6 +80,7 @@ pub fn Contest.set_level(edit self, level: Level) -> Bool {
 pub fn Contest.take_turn(edit self, shot: Shot) -> Turn {
   proved require @round.can_slide(shot.kind)
 
+  // The shot gets exactly one error, and the turn tells of both.
   claim Hand.wobble.calls.size == 1 and Round.play.calls.size == 1
   claim before Round.play(_, played, wobble) { played == shot and last Hand.wobble returned wobble }
   claim result.shot == shot and last Hand.wobble returned result.wobble
@@ -101,22 +93,6 @@ pub fn Contest.take_turn(edit self, shot: Shot) -> Turn {
 
   @has_begun = true
   @round.play(shot, @hand.wobble())
-}
-
-// This error and all later ones depend on the hand alone, and not on the clerk, the shot or the
-// score. It's never run, and is only a function because a claim can't change a contest.
-pub fn the_hand_plays_no_favorites(
-  take a: Contest,
-  shot_a: Shot,
-  take b: Contest,
-  shot_b: Shot,
-) -> ProofOnly<Bool> {
-  proved require a.round.can_slide(shot_a.kind) and b.round.can_slide(shot_b.kind)
-  proved require identical(a.hand, b.hand)
-  claim result
-
-  (turn_a, turn_b) = (a.take_turn(shot_a), b.take_turn(shot_b))
-  proof_only(turn_a.wobble == turn_b.wobble and identical(a.hand, b.hand))
 }
 
 pub fn Contest.take_computers_turn(edit self) -> Turn {
@@ -149,39 +125,6 @@ pub fn Contest.start_next_round(edit self) {
   @round_number += 1
 }
 
-// A seed gives the same water, and the same generators for what's to come, at every level.
-pub fn the_level_changes_no_luck(seeds: Seeds, level_a: Level, level_b: Level) -> ProofOnly<Bool> {
-  claim result
-
-  (a, b) = (Contest(seeds, level_a), Contest(seeds, level_b))
-  proof_only(a.round == b.round and identical(a.hand, b.hand) and identical(a.spills, b.spills))
-}
-
-// The water's seed alone gives the first round's water, and the generator for the next round's.
-pub fn a_restart_moves_no_water(
-  a: Seeds,
-  level_a: Level,
-  b: Seeds,
-  level_b: Level,
-) -> ProofOnly<Bool> {
-  proved require a.water == b.water
-  claim result
-
-  (first, second) = (Contest(a, level_a), Contest(b, level_b))
-  proof_only(first.round == second.round and identical(first.spills, second.spills))
-}
-
-// The next round's water depends on its generator alone, and not on the level or the play so far.
-pub fn the_water_plays_no_favorites(take a: Contest, take b: Contest) -> ProofOnly<Bool> {
-  proved require a.round.is_over() and not a.is_over() and b.round.is_over() and not b.is_over()
-  proved require identical(a.spills, b.spills)
-  claim result
-
-  a.start_next_round()
-  b.start_next_round()
-  proof_only(a.round.counter.wet == b.round.counter.wet and identical(a.spills, b.spills))
-}
-
 pub fn Contest.bites(self) -> List<Bite> {
   // Nobody is paid for more scoops than they've been given to slide.
   claim every owner: Clerk, kind: Kind {
@@ -202,4 +145,16 @@ pub fn Contest.leader(self) -> Clerk? {
   }
 
   Clerk.all.first_where(clerk => tips(@bites(), clerk) > tips(@bites(), clerk.rival()))
+}
+
+// Wets one patch in each half of the counter beyond the line.
+fn spill(edit rng: random.Rng) -> List<Patch> {
+  middle = (foul_line + counter_length) / 2
+  [patch_between(edit rng, foul_line, middle), patch_between(edit rng, middle, counter_length)]
+}
+
+fn patch_between(edit rng: random.Rng, low: Int, high: Int) -> Patch {
+  length = rng.between(4, 10)
+  first = rng.between(low + 1, high - length)
+  Patch { first, last: first + length - 1 }
 }
