@@ -1,5 +1,6 @@
 import ./customer { serve }
 import ./motion { Patch }
+import ./setups { play_from_tray, round_after, sample_pushes, sample_water }
 import ./sundae { Kind }
 import ./weighing { shortest }
 
@@ -32,9 +33,7 @@ test "it knocks a well-placed rival off the counter" {
 test "it counts on two more servings, but on none after the round's end" {
   (short_slides, servings) = each((0, 3), (7, 3), (8, 2), (9, 1))
   var round = Round(:player, [])
-  for _ in 0..short_slides {
-    _ = round.play(Shot { kind: round.tray(round.clerk)[0].kind, push: 10 }, 0)
-  }
+  for _ in 0..short_slides { _ = play_from_tray(edit round, 0, 10) }
 
   // Only Earl can reach it, and he tips 5c. A rating is in sixteenths.
   var rater = Rater(round, :more_servings)
@@ -70,19 +69,15 @@ fn plain_worth(round: Round, shot: Shot) -> Int {
 }
 
 test "at every turn of a round, no shot is worth more than its choice" {
-  pushes: [Push; 10] =
-    each([52, 44, 28, 60, 36, 70, 45, 21, 57, 33], [30, 34, 66, 49, 25, 40, 62, 53, 19, 47])
-  var round = Round(:player, [Patch { first: 22, last: 27 }, Patch { first: 47, last: 55 }])
-  for push in pushes {
-    tray = round.tray(round.clerk)
+  pushes = each(sample_pushes)
+  for played in 0..pushes.size {
+    round = round_after(pushes[..played])
     best = plain_worth(round, choose(round, :normal))
-    for sundae in tray {
-      for other in 10..=70 {
-        expect plain_worth(round, Shot { kind: sundae.kind, push: other }) <= best
+    for sundae in round.tray(round.clerk) {
+      for push in 10..=70 {
+        expect plain_worth(round, Shot { kind: sundae.kind, push }) <= best
       }
     }
-
-    _ = round.play(Shot { kind: tray[push % tray.size].kind, push }, 0)
   }
 }
 
@@ -95,14 +90,10 @@ test "easy overlooks a glass that's in its way, and hits it all the same" {
 }
 
 test "at every turn, easy plays as normal would if all the earlier glasses had been lost" {
-  wet = [Patch { first: 22, last: 27 }, Patch { first: 47, last: 55 }]
-  pushes: [Push; 10] = [52, 44, 28, 60, 36, 70, 45, 21, 57, 33]
-  var round = Round(:player, wet), bare = Round(:player, wet)
-  for push in pushes {
+  var round = Round(:player, sample_water), bare = Round(:player, sample_water)
+  for push in sample_pushes[0] {
     expect choose(round, :easy) == choose(bare, :normal)
-    tray = round.tray(round.clerk)
-    kind = tray[push % tray.size].kind
-    _ = round.play(Shot { kind, push }, 0)
-    _ = bare.play(Shot { kind, push: 10 }, 0)
+    _ = play_from_tray(edit round, push, push)
+    _ = play_from_tray(edit bare, push, 10)
   }
 }

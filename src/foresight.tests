@@ -2,18 +2,7 @@ import ./computer { choose }
 import ./customer { serve }
 import ./motion { Patch }
 import ./round { Shot, Turn }
-
-const wet: List<Patch> = [Patch { first: 22, last: 27 }, Patch { first: 47, last: 55 }]
-
-fn round_after(pushes: [Push]) -> Round {
-  var round = Round(:player, wet)
-  for push in pushes {
-    tray = round.tray(round.clerk)
-    _ = round.play(Shot { kind: tray[push % tray.size].kind, push }, 0)
-  }
-
-  round
-}
+import ./setups { counter_with, round_after, sample_pushes }
 
 // What follows is a plain version of the rule. It plays every shot with every error on a copy of
 // the round, and shares no work between them.
@@ -85,8 +74,7 @@ fn plain_best_shot(round: Round) -> Shot {
 
 test "it takes the plain version's shot late in a round" {
   set_time_limit(120s)
-  pushes: [Push; 9] =
-    each([52, 44, 28, 60, 36, 70, 45, 21, 57], [30, 34, 66, 49, 25, 40, 62, 53, 19])
+  pushes = each(sample_pushes)
   round = round_after(pushes[..each(7, 8, 9)])
   expect choose(round, :hard) == plain_best_shot(round)
 }
@@ -129,9 +117,7 @@ test "it doesn't give up its dish just to nudge a glass that nobody can reach" {
 
 test "the best reply may be one that loses tips" {
   // The mug by the line shields the boat from anything that a dish can do.
-  var counter = Counter([])
-  _ = counter.slide(Sundae.full(:computer, :boat), 52)
-  _ = counter.slide(Sundae.full(:computer, :mug), 16)
+  counter = counter_with([(:computer, :boat, 52), (:computer, :mug, 16)])
   expect best_reply(counter, [Sundae.full(:player, :dish)]) == -9 * 16
   expect best_reply(counter, []) == 0
 }

@@ -1,3 +1,5 @@
+import ./setups { play_from_tray }
+
 test "clerks alternate, and the wobble changes the push for either" {
   first = each(Clerk.all)
   var round = Round(first, [])
@@ -15,8 +17,7 @@ test "in a whole round, each scoop is eaten once, lost or left over" (
 ) {
   var round = Round(:player, wet.map(((a, b)) => Patch { first: a % 64, last: b % 64 })), lost = 0
   for (choice, push, wobble) in pushes {
-    tray = round.tray(round.clerk)
-    turn = round.play(Shot { kind: tray[Int(choice) % tray.size].kind, push }, wobble)
+    turn = play_from_tray(edit round, choice, push, wobble)
     lost += turn.moves.filter(move => move.fate() != :stands).sum(move => Int(move.sundae.scoops))
   }
 
@@ -32,10 +33,10 @@ test "the same shots go the same way for either clerk" (pushes: [(u8, Push, Wobb
   wet = [Patch { first: 20, last: 26 }, Patch { first: 45, last: 50 }]
   var round = Round(:player, wet), mirror = Round(:computer, wet)
   for (choice, push, wobble) in pushes {
-    tray = round.tray(round.clerk)
-    shot = Shot { kind: tray[Int(choice) % tray.size].kind, push }
-    stops = round.play(shot, wobble).moves.map(move => move.to)
-    expect mirror.play(shot, wobble).moves.map(move => move.to) == stops
+    turn = play_from_tray(edit round, choice, push, wobble)
+    mirrored = play_from_tray(edit mirror, choice, push, wobble)
+    expect mirrored.shot == turn.shot
+    expect mirrored.moves.map(move => move.to) == turn.moves.map(move => move.to)
     for clerk in Clerk.all {
       expect customer.tips(round.bites, clerk) == customer.tips(mirror.bites, clerk.rival())
     }

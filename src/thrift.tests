@@ -1,12 +1,7 @@
-import ./sundae { Clerk, Kind }
+import ./setups { counter_with }
+import ./sundae { Clerk }
 
 const dish = Sundae.full(:computer, :dish)
-
-fn counter_with(glasses: [(Clerk, Kind, Push)]) -> Counter {
-  var counter = Counter([])
-  for (owner, kind, push) in glasses { _ = counter.slide(Sundae.full(owner, kind), push) }
-  counter
-}
 
 test "a glass that's lost at either end of a bare counter is lost for nothing" {
   expect loses_for_nothing(Counter([]), dish, each(14, 65))
