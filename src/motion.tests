@@ -1,8 +1,47 @@
+import ./exact_motion { Exact, exact_slide, range_per_inch }
+
+type Mark = Int where 15 <= it <= 64
+type Weight = Int where 5 <= it <= 25
+type Space = Int where 0 <= it <= 9
+data Placed { space: Space, weight: Weight }
+type Count = Int where 1 <= it <= 9
+
 fn glass_at(position: Int, weight: Ounces = 10) -> Standing { Standing { weight, position } }
 
 fn line_at(glasses: [(Int, Ounces)]) -> List<Standing> {
   glasses.map(((position, weight)) => glass_at(position, weight))
 }
+
+// Stands glasses out from the line, with the given space before each, as far as there's room.
+fn spaced_out(glasses: [Placed]) -> List<Standing> {
+  var line = List<Standing>(), position = 12
+  for glass in glasses {
+    position += 3 + glass.space
+    if position <= 64 { line.insert(0, glass_at(position, glass.weight)) }
+  }
+
+  line
+}
+
+// The wet patches that four drawn marks stand for. They're apart, and 4 to 10 inches long.
+fn patches(marks: [Mark; 4]) -> List<Patch> {
+  (near, far) = (16 + marks[0] % 14, 40 + marks[1] % 15)
+  [
+    Patch { first: near, last: near + 3 + marks[2] % 7 },
+    Patch { first: far, last: far + 3 + marks[3] % 7 },
+  ]
+}
+
+// Within a thousandth of an inch of halfway, either inch will do.
+fn are_nearest(stops: [Int], exact: Exact) -> Bool {
+  List.filled_by(stops.size, at => (F64(stops[at]) - exact.stops[at]).abs()).all(off => off < 0.501)
+}
+
+fn expect_laws_of_motion(standing: [Standing], weight: Ounces, push: Size, wet: [Patch]) {
+  expect are_nearest(slide(standing, weight, push, wet), exact_slide(standing, weight, push, wet))
+}
+
+// ---- Single cases
 
 test "on a dry and empty counter, a glass goes as far as it's pushed" {
   distance = each(0..=counter_length)
@@ -68,105 +107,7 @@ test "a knocked glass's stop doesn't jump about from one push to the next" {
   expect List.filled_by(7, at => slide(line, 24, 59 + at, wet)[2]) == [56, 57, 57, 50, 50, 51, 51]
 }
 
-// A glass has a range in dry inches, and a wet inch uses up half of one.
-fn range_per_inch(wet: [Patch], mark: Int) -> F64 {
-  if wet.any(patch => patch.first <= mark <= patch.last) { 0.5 } else { 1.0 }
-}
-
-// What follows is a slow model of exact motion, in inches. A glass's range is its speed squared.
-// It creeps up on anything that could happen, and never gets more than `creep` beyond it.
-const creep = 1e-9
-
-type Slider { weight: F64, position: F64, speed: F64 = 0.0, knocked_on_at: F64 = -99.0 }
-
-type Exact {
-  stops: List<F64>,
-  // Some glass was knocked from both sides within a thousandth of an inch, so no order is right.
-  had_knocks_together: Bool,
-}
-
-fn Slider.braking(self, wet: [Patch]) -> F64 {
-  range_per_inch(wet, @position.round().to_int() else panic("it's a number")) / 2.0
-}
-
-// The space between a glass and the one ahead of it, if that's still on the counter.
-fn space_ahead(line: [Slider], at: Size) -> F64? {
-  if at == 0 or line[at - 1].position > 64.5 { return none }
-  line[at - 1].position - line[at].position - 3.0
-}
-
-// A time in which no glass can stop, get onto another inch or reach another glass.
-fn safe_time(line: [Slider], wet: [Patch]) -> F64 {
-  var time = 1.0
-  for at, glass in line {
-    if glass.speed != 0.0 {
-      to_halfway = 0.5 - (glass.position - glass.position.round()) * glass.speed.sign()
-      time = min(time, (to_halfway + creep) / glass.speed.abs())
-      time = min(time, glass.speed.abs() / glass.braking(wet))
-    }
-
-    if space_ahead(line, at) is some(space) and (glass.speed != 0.0 or line[at - 1].speed != 0.0) {
-      // Braking can't add more than 1 to this in a unit of time.
-      closing = glass.speed - line[at - 1].speed
-      time = min(time, (closing * closing + 2.0 * (max(space, 0.0) + creep)).sqrt() - closing)
-    }
-  }
-
-  time
-}
-
-fn farthest_knock(line: [Slider]) -> Size? {
-  for at, glass in line {
-    if space_ahead(line, at) is some(space) and space < creep / 100.0 {
-      if glass.speed - line[at - 1].speed > creep { return at }
-    }
-  }
-
-  none
-}
-
-fn exact_slide(standing: [Standing], weight: Ounces, push: Size, wet: [Patch]) -> Exact {
-  var line =
-    standing.map(glass => Slider { weight: F64(glass.weight), position: F64(glass.position) })
-  line.push(Slider { weight: F64(weight), position: 0.0, speed: F64(push).sqrt() })
-  var had_knocks_together = false
-
-  while line.any(glass => glass.speed != 0.0) {
-    if farthest_knock(line) is some(at) {
-      (back, front) = (line[at], line[at - 1])
-      impulse = 1.75 * (back.speed - front.speed) / (1.0 / back.weight + 1.0 / front.weight)
-      line[at].speed -= impulse / back.weight
-      line[at - 1].speed += impulse / front.weight
-      line[at - 1].knocked_on_at = front.position
-
-      if (back.position - back.knocked_on_at).abs() < 0.001
-          or (at > 1 and (front.position + 3.0 - line[at - 2].knocked_on_at).abs() < 0.001) {
-        had_knocks_together = true
-      }
-    } else {
-      time = safe_time(line, wet)
-      for edit glass in line {
-        speed = glass.speed.sign() * max(glass.speed.abs() - glass.braking(wet) * time, 0.0)
-        glass.position += (glass.speed + speed) / 2.0 * time
-        glass.speed = speed
-      }
-    }
-  }
-
-  Exact { stops: line.map(glass => min(glass.position, 65.0)), had_knocks_together }
-}
-
-// Within a thousandth of an inch of halfway, either inch will do.
-fn are_nearest(stops: [Int], exact: Exact) -> Bool {
-  List.filled_by(stops.size, at => (F64(stops[at]) - exact.stops[at]).abs()).all(off => off < 0.501)
-}
-
-fn expect_laws_of_motion(standing: [Standing], weight: Ounces, push: Size, wet: [Patch]) {
-  expect are_nearest(slide(standing, weight, push, wet), exact_slide(standing, weight, push, wet))
-}
-
-type Mark = Int where 15 <= it <= 64
-type Weight = Int where 5 <= it <= 25
+// ---- Compared with exact motion
 
 test "two glasses stop where the laws of motion put them" (
   marks: [Mark; 4],
@@ -186,30 +127,6 @@ test "a hard knock onto water, which magnifies an error the most" {
     Patch { first: 50, last: 59 },
     Patch { first: 19, last: 22 },
   ])
-}
-
-// The wet patches that four drawn marks stand for. They're apart, and 4 to 10 inches long.
-fn patches(marks: [Mark; 4]) -> List<Patch> {
-  (near, far) = (16 + marks[0] % 14, 40 + marks[1] % 15)
-  [
-    Patch { first: near, last: near + 3 + marks[2] % 7 },
-    Patch { first: far, last: far + 3 + marks[3] % 7 },
-  ]
-}
-
-type Space = Int where 0 <= it <= 9
-data Placed { space: Space, weight: Weight }
-type Count = Int where 1 <= it <= 9
-
-// Stands glasses out from the line, with the given space before each, as far as there's room.
-fn spaced_out(glasses: [Placed]) -> List<Standing> {
-  var line = List<Standing>(), position = 12
-  for glass in glasses {
-    position += 3 + glass.space
-    if position <= 64 { line.insert(0, glass_at(position, glass.weight)) }
-  }
-
-  line
 }
 
 test "however many glasses are knocked, each stops on the inch nearest to exact motion" (
@@ -243,6 +160,8 @@ test "glasses on water press on those that have left it" {
     expect_laws_of_motion(line, weight, push, [Patch { first, last }])
   }
 }
+
+// ---- Compared with what can be worked out directly
 
 test "a knocked glass that gets just halfway is put back, whichever way it was going" {
   (back, is_on_water) = (each(5..=25), each(false, true))
