@@ -19,20 +19,14 @@
 16. No tip or glass from before a restart counts after it.
 
 ## Other rules
-- Both clerks slide from the same end. A contest is two rounds. The player opens the first, and the computer the second.
-- Each round starts with an empty counter, two new wet patches of 4 to 10 inches and one glass of each kind for each clerk. Scoops that are left at its end earn nothing.
-- A push is from 10 to 70, and carries any glass that many inches on a dry, empty counter. Weight only matters in collisions.
-- A push comes out up to 3 too hard or too soft, with the odds of the difference of two four-sided dice.
-- A glass on water that keeps catching up one on the dry ends up pressing on it. They go on together, and share their drag by weight.
+- A wet patch is 4 to 10 inches long.
+- A glass on water that keeps catching up one on the dry ends up pressing on it, and they go on together.
 - A glass stops on a whole inch, so the printed board is all that there is to know. One that gets just halfway to the next inch is put back the way that it came, so one that was bouncing toward the fountain gets the higher inch.
-- A glass is lost if it stops short of 15 inches or goes past 64. An empty glass is cleared at once.
-- After every slide, each customer eats one scoop from the nearest glass within 5 inches. They go in order from the fountain, and a tie goes to the glass that was slid first.
 - Normal picks the shot with the best average lead in tips, from the serving after its slide and up to two more.
-- Easy picks the shot that normal would if the counter were bare, with the same water and trays.
 - Hard takes its lead from the one serving after its slide, less the best average lead that the player could then get from the one serving after theirs, and picks the shot for which that's best on average. The supposed reply may be any shot, and is chosen knowing hard's error but not its own. A round's last slide has no reply.
-- If every shot would lose its glass for nothing, hard takes the best of those that move another glass off the inch where it stood. If none does, it takes the best of all, since it has to slide.
+- When hard has to lose its glass for nothing, a shot only counts as moving another glass if that ends on another inch. If no shot does, hard takes the best of all, since it has to slide.
 - Among equal shots, every level takes the glass that's first on its tray, and then the softest push.
 - `--level` takes just a level's whole name, in small letters. At the prompt, capitals and any start of the name will do, but `level` is typed in full. A word that starts no level's name gets the list of levels, even once the level is fixed.
 - After the verdict, a win suggests the next level up, and a loss the next level down, if there is one. That goes by the level of the contest that was finished. A draw or quitting suggests nothing.
 - `restart` works at any prompt, as often as it's typed. It gives no verdict or suggestion, and doesn't repeat the introduction.
-- A mistyped line, `aim`, `look`, `level` and `help` cost no turn. The end of the input counts as `quit`.
+- The end of the input counts as `quit`.

@@ -1,35 +1,146 @@
 # Sundaes Down the Counter
 
-A sliding contest along a soda counter, played against the computer in a terminal. You take turns to slide sundaes toward a row of stools. Customers eat from the nearest glass and tip its owner, but each scoop that they eat makes it easier to knock away. Whoever has more in tips after two rounds wins.
+This is a game that you play against the computer in a terminal. You and it are soda clerks, who take turns to slide sundaes along a counter toward a row of stools. Customers eat from the nearest glass and tip its owner, but each scoop that they eat makes it easier to knock away. Whoever has more in tips after two rounds wins, and equal tips are a draw.
 
-                           [2]                           (3)
-      ===============|===============~~~~~~============================
-                         .....O..***..O..***..O..***..O..***..O.....
-      0              15       24      32      40      48      56      64
-                             Ada     Bert    Cleo    Dot     Earl
-                              3c      3c      4c      4c      5c
+## Starting a contest
 
-`(3)` is your glass with three scoops left, and `[2]` is the computer's. `~` is wet and fast. A glass above a `*` is in reach of two customers.
-
-## Playing
+Build the game with Stet, and then run it:
 
     stet build
-    tmp/main                # a new contest
-    tmp/main --seed 7       # the same wet patches and errors each time
-    tmp/main --level hard   # a tougher opponent
+    tmp/main
 
-| Type | To |
+Add `--level easy` or `--level hard` for another opponent. Add a seed, as in `--seed 7`, to get the same wet patches and the same errors of the hand each time.
+
+## How to play
+
+**Taking turns.** Each round starts with an empty counter, and with five glasses on each clerk's tray. You open the first round, and the computer opens the second. You both slide from the fountain, at the left. A round ends when both trays are empty, and scoops that are left then earn nothing.
+
+| Glass | Scoops | Weight when full |
+|-|-|-|
+| dish | 2 | 8oz |
+| mug | 3 | 25oz |
+| tulip | 4 | 15oz |
+| parfait | 5 | 17oz |
+| boat | 7 | 24oz |
+
+**Sliding.** On your turn, type a glass and a push from 10 to 70, such as `tulip 44`. A push of 44 carries any glass 44 inches on a dry, empty counter. Your hand is unsteady, so a push may come out up to 3 too hard or too soft, and so may the computer's. Each round has two new wet patches, where two inches slow a glass only as much as one dry inch.
+
+**Knocking.** Glasses knock each other on, and that's the only time that weight matters. A heavy glass sends a light one flying, and a light one bounces back off a heavy one.
+
+**Losing a glass.** A glass is lost, with its scoops, if it stops short of the line at 15 inches or goes past the end at 64. That goes for a glass that's knocked, too.
+
+**Earning tips.** After every slide, each of the five customers, from left to right, eats one scoop from the nearest glass within 5 inches of their stool. A tie goes to the glass that was slid first. The customer tips that glass's owner 3c, 4c or 5c, as the board shows. Each scoop that's eaten makes a glass 3oz lighter, and an empty glass is cleared away at once.
+
+| Type | What happens |
 |-|-|
-| `tulip 44` or `t 44` | slide your tulip about 44 inches. You also have a dish, a mug, a parfait and a boat |
-| `aim mug 60` | see what that shot would do with each error of the hand |
-| `look` | see the counter again |
-| `level` | see which level is in force |
-| `level hard` or `level h` | change the level, before the contest's first slide |
-| `help` | read the full rules |
-| `restart`, in full | give up the contest, and start over on the same counter |
-| `quit` | leave |
+| `tulip 44` or `t 44` | You slide your tulip with a push of 44. |
+| `aim mug 60` | You see what that shot would do with each error of the hand. |
+| `look` | You see the counter again. |
+| `level` | You see which level is in force. |
+| `level hard` or `level h` | The level changes, unless a glass has been slid in this contest. |
+| `help` | You see the full rules. |
+| `restart`, in full | You give up the contest, and start over on the same counter. |
+| `quit` | You leave the game. |
+
+Only a slide uses up your turn, so a question or a mistyped line costs nothing.
 
 A restart keeps the level, and each round's wet patches. With `--seed` the errors come again too. Without it they're new, so that you can't learn them by restarting.
+
+## An example
+
+Here a player tries out a shot, takes it, sees the computer's reply and quits. The three lines that they type are marked with `>`, which isn't typed itself.
+
+```transcript
+$ tmp/main --seed 7
+SUNDAES DOWN THE COUNTER
+
+Slide sundaes from the left, and earn more in tips than the computer does.
+"tulip 44" sends your tulip about 44 inches, or farther if it crosses water.
+"aim tulip 44" shows what might happen first.
+
+  (4) your glass, with 4 scoops     [4] the computer's     ~ wet and fast
+   O  a stool     . in one customer's reach     * in two customers' reach
+
+Level: normal ("level easy", "level normal" or "level hard" changes it)
+
+--- Round 1 of 2 ---
+
+  ===============|====~~~~~~~~===========================~~~~~~~~~=
+                     .....O..***..O..***..O..***..O..***..O.....
+  0              15       24      32      40      48      56      64
+                         Ada     Bert    Cleo    Dot     Earl
+                          3c      3c      4c      4c      5c
+
+Wet:      20-27, 55-63
+You have: dish(2) 8oz  mug(3) 25oz  tulip(4) 15oz  parfait(5) 17oz  boat(7) 24oz
+It has:   dish[2] 8oz  mug[3] 25oz  tulip[4] 15oz  parfait[5] 17oz  boat[7] 24oz
+Tips:     you 0c, the computer 0c
+
+Your slide? (GLASS PUSH, aim GLASS PUSH, look, help or quit)
+> aim boat 44
+  push  chance  you   it  glasses
+    41    1/16   8c   0c  boat(7) to 45
+    42    2/16   4c   0c  boat(7) to 46
+    43    3/16   4c   0c  boat(7) to 47
+    44    4/16   4c   0c  boat(7) to 48
+    45    3/16   4c   0c  boat(7) to 49
+    46    2/16   4c   0c  boat(7) to 50
+    47    1/16   9c   0c  boat(7) to 51
+
+Your slide? (GLASS PUSH, aim GLASS PUSH, look, help or quit)
+> boat 44
+
+You push the boat at 44, and it comes out 1 too hard.
+  Your boat stops at 49.
+  Dot eats from your boat, and tips 4c.
+
+                                                  (6)
+  ===============|====~~~~~~~~===========================~~~~~~~~~=
+                     .....O..***..O..***..O..***..O..***..O.....
+  0              15       24      32      40      48      56      64
+                         Ada     Bert    Cleo    Dot     Earl
+                          3c      3c      4c      4c      5c
+
+Wet:      20-27, 55-63
+At 49:    your boat(6) 21oz
+You have: dish(2) 8oz  mug(3) 25oz  tulip(4) 15oz  parfait(5) 17oz
+It has:   dish[2] 8oz  mug[3] 25oz  tulip[4] 15oz  parfait[5] 17oz  boat[7] 24oz
+Tips:     you 4c, the computer 0c
+
+The computer pushes the mug at 55, and it comes out just right.
+  The computer's mug stops at 47.
+  Your boat takes a knock and sails off the end with 6 scoops. Crash!
+  Dot eats from the computer's mug, and tips 4c.
+
+                                                [2]
+  ===============|====~~~~~~~~===========================~~~~~~~~~=
+                     .....O..***..O..***..O..***..O..***..O.....
+  0              15       24      32      40      48      56      64
+                         Ada     Bert    Cleo    Dot     Earl
+                          3c      3c      4c      4c      5c
+
+Wet:      20-27, 55-63
+At 47:    the computer's mug[2] 22oz
+You have: dish(2) 8oz  mug(3) 25oz  tulip(4) 15oz  parfait(5) 17oz
+It has:   dish[2] 8oz  tulip[4] 15oz  parfait[5] 17oz  boat[7] 24oz
+Tips:     you 4c, the computer 4c
+
+Your slide? (GLASS PUSH, aim GLASS PUSH, look, help or quit)
+> quit
+You hang up your apron.
+```
+
+The water from 20 to 27 carries the boat 4 inches farther than its push. In the table that `aim` prints, `you` and `it` are the tips that you and the computer would get straight after the slide.
+
+## Levels
+
+- At `easy`, the computer overlooks the glasses on the counter, though its own still hits them.
+- At `normal`, which is the default, it allows for those glasses and the next few servings, but never sees your reply coming.
+- At `hard`, it foresees your best reply to each way that its shot could come out, and never throws a glass away on purpose.
+
+Hard only means to lose a glass if that takes one of yours with it, or adds to its lead in the next serving, or if a heavy glass near the line leaves it no other shot.
+
+A level only changes which shots the computer chooses. Its hand is always as unsteady as yours, and a seed gives the same water and errors at every level.
 
 ## Where glasses stop
 
@@ -38,19 +149,9 @@ Every glass stops on the inch nearest to where exact motion puts it, however man
 - A glass that gets just halfway to the next inch is put back. Otherwise, within a thousandth of an inch of halfway, it may stop on either inch.
 - Knocks that come together, as in a row of touching glasses, or within a thousandth of an inch's travel, have no one right order. Of those that come at the same moment, the farthest from the fountain is taken first.
 
-## Levels
-
-| Level | The computer |
-|-|-|
-| `easy` | overlooks the glasses on the counter, though its own still hits them |
-| `normal`, the default | allows for those glasses and the next few servings, but never sees your reply coming |
-| `hard` | foresees your best reply to each way that its shot could come out, and never throws a glass away on purpose |
-
-Hard only means to lose a glass if that takes one of yours with it, or adds to its lead in the next serving, or if a heavy glass near the line leaves it no other shot.
-
-A level only changes which shots the computer chooses. Its hand is always as unsteady as yours, and a seed gives the same water and errors at every level.
-
 ## What's proved
+
+The compiler proves these rules for every contest that could be played.
 
 **The glasses**
 - Glasses on the counter never overlap or pass through each other, at any step of a slide.
@@ -92,16 +193,22 @@ A level only changes which shots the computer chooses. Its hand is always as uns
 
 ## What's only tested
 
-- That each glass stops on the inch nearest to exact motion. That takes each step of a slide to end just when a glass stops, meets another, crosses the water's edge or falls, and glasses that press on each other to share their drag by weight. Lines of up to ten are compared with a slow model of exact motion. A lone glass and a single knock are also worked out exactly, to check that just halfway is put back.
-- That eating makes a glass lighter, and that a lone glass is never knocked less far for being lighter, or for being hit harder.
-- Where the wet patches lie, that they're new in each round, and that neither they nor earlier errors give away a coming error. That last test looks for simple correlations: the generator isn't made to keep a secret from someone who sets out to recover the seed.
-- That a contest is two rounds of ten slides, and who opens each.
-- How the computer rates a shot with one given error, and so how well it looks ahead. Also which shots count as keeping a glass, winning something or moving another, and its choice among equal shots. Hard is compared with a plain version late in a round, and every level with sample contests.
-- That a restart does go on to a new contest, and that the suggestion goes by that contest's level.
-- That the computer takes two seconds at most over a shot, in a crowded contest and at a long row of touching glasses.
-- Reading every command but `restart`, including which glass, push or level you named.
-- Everything that's printed, including the board, the tips and the verdict.
+No proof covers these, but the tests try them.
+
+- Each glass stops on the inch nearest to exact motion. For that, each step of a slide has to end just when a glass stops, meets another, crosses the water's edge or falls, and glasses that press on each other have to share their drag by weight. Lines of up to ten are compared with a slow model of exact motion. A lone glass and a single knock are also worked out exactly, to check that just halfway is put back.
+- Eating makes a glass lighter, and a lone glass is never knocked less far for being lighter, or for being hit harder.
+- The wet patches lie between the line and the end, and are new in each round. Neither they nor earlier errors give away a coming error. That last test looks for simple correlations: the generator isn't made to keep a secret from someone who sets out to recover the seed.
+- A contest is two rounds of ten slides, and each clerk opens one.
+- The computer rates a shot with one given error as its level should, which is what decides how well it looks ahead. It also judges rightly which shots keep a glass, win something or move another, and which to take of equal shots. Hard is compared with a plain version late in a round, and every level with sample contests.
+- A restart does go on to a new contest, and the level that's suggested after the verdict goes by that contest's.
+- The computer takes two seconds at most over a shot, in a crowded contest and at a long row of touching glasses.
+- Every command but `restart` is read as you meant it, including which glass, push or level you named.
+- Everything that's printed is right, including the board, the tips, the verdict and the example above.
 
 ## What's checked at run time
 
-Arithmetic and indexes that the compiler couldn't prove safe are checked as the program runs, and so is that the computer still has a glass when its turn comes, and that hard has found your reply to each slide that it weighs. The proofs about results don't rule out one of those checks stopping the program.
+Arithmetic and indexes that the compiler couldn't prove safe are checked as the program runs, and so is that the computer still has a glass when its turn comes. The proofs about results don't rule out one of those checks stopping the program.
+
+## Changing the program
+
+Run `stet prove --thorough` for the proofs, and `stet test --thorough --scripts` for the tests. NOTES.md has the rules that a change must keep, and test/transcripts has sample contests, which the program has to print exactly.
