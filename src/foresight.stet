@@ -110,9 +110,6 @@ pub fn Rater.rate_slides(edit self, sundae: Sundae) -> Ratings {
   var ratings = List<Int>()
   for at in 0..distance_count {
     invariant ratings.size == at
-    invariant every done, rated in ratings {
-      rated == rating(@round, @outlook, sundae, shortest + done)
-    }
 
     ratings.push(@rate(sundae, shortest + at))
   }

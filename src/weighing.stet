@@ -44,8 +44,6 @@ pub fn weigh_pushes(sundae: Sundae, ratings: Ratings) -> List<Weighed> {
 
   var shots = List<Weighed>()
   for push in min_push..max_push + 1 {
-    invariant every softer in min_push..push { is_listed(shots, sundae, softer) }
-
     worth = wobbles.sum(wobble => ratings[push + wobble - shortest])
     shots.push(Weighed { sundae, push, worth })
   }

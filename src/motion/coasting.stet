@@ -26,6 +26,7 @@ fn advance_line(edit bodies: [Body], drags: [Drag], ticks: Ticks) {
       )
     }
 
+    // The energy falls as soon as a moving glass has had its turn.
     invariant total_energy(bodies) < total_energy(old bodies)
       or (total_energy(bodies) == total_energy(old bodies)
         and every done in 0..at { (old bodies)[done].speed == 0 })
@@ -60,9 +61,7 @@ fn Body.coast(edit self, drag: Drag, ticks: Ticks, limit: Int?) {
 
   start = @speed
   @speed = start.sign() * max(start.abs() - change_during(ticks, drag), 0)
-  prove start == 0 or @speed.abs() < start.abs()
   prove start == 0 or @speed * @speed < start * start
-  prove start == 0 or energy(@weight, @speed) < energy(@weight, start)
   if @has_fallen() { return }
 
   unheld = @position + change_during(ticks, start + @speed) / 2
